@@ -1,0 +1,142 @@
+// Fits the flexible segments of one hour between its fixed starts.
+import ./times { Length, PastTheHour }
+
+pub data Timing { fixed_start: PastTheHour?, shortest: Length, wanted: Length, longest: Length }
+  where shortest <= wanted <= longest
+
+// The segments `first..end` have to fill the time between two seconds of the hour, and can't.
+pub data Impossible { first: Size, end: Size, from: Int, until: Int, reason: Reason }
+
+pub type Reason = out_of_order | need_at_least(Int) | fill_at_most(Int)
+
+pub spec fn are_in_limits(timings: [Timing], lengths: [Int]) -> Bool {
+  lengths.size == timings.size
+    and every i in 0..timings.size { timings[i].shortest <= lengths[i] <= timings[i].longest }
+}
+
+// Whether segments of these lengths, aired back to back, start on time wherever a start is fixed.
+pub spec fn keeps_fixed_starts(timings: [Timing], lengths: [Int]) -> Bool {
+  lengths.size == timings.size and every i in 0..timings.size {
+    if timings[i].fixed_start is some(start) { lengths[..i].sum() == start }
+  }
+}
+
+pub spec fn is_valid_hour(timings: [Timing], lengths: [Int]) -> Bool {
+  lengths.sum() == 3600 and are_in_limits(timings, lengths) and keeps_fixed_starts(timings, lengths)
+}
+
+// Returns the length of each segment.
+pub fn fit_hour(timings: [Timing]) -> List<Int> {
+  claim if succeeds { is_valid_hour(timings, result) }
+  claim if fails {
+    every lengths: [Int] { not is_valid_hour(timings, lengths) }
+  }
+
+  var lengths = List<Int>(), first = 0, from = 0
+  for at, timing in timings {
+    invariant first <= at and 0 <= from < 3600 and lengths.sum() == from
+    invariant are_in_limits(timings[..first], lengths)
+    invariant keeps_fixed_starts(timings[..first], lengths)
+    invariant (first == 0 and from == 0) or (first < at and timings[first].fixed_start == from)
+    invariant every i in first..at {
+      timings[i].fixed_start is none or (i == first and timings[i].fixed_start == from)
+    }
+
+    until = timing.fixed_start else continue
+    lengths.append(fit_block(timings, first, at, from, until))
+    first = at
+    from = until
+  }
+
+  lengths + fit_block(timings, first, timings.size, from, times.hour)
+}
+
+// A block runs from one fixed start, or the top of the hour, to the next or to the hour's end.
+fn fit_block(timings: [Timing], first: Size, end: Size, from: Int, until: Int) -> List<Int> {
+  require first <= end <= timings.size, 0 <= from <= 3600, 0 <= until <= 3600
+  claim if succeeds {
+    result.sum() == until - from and are_in_limits(timings[first..end], result)
+  }
+
+  claim if fails {
+    every lengths: [Int] {
+      not (are_in_limits(timings, lengths)
+        and lengths[..first].sum() == from
+        and lengths[..end].sum() == until)
+    }
+  }
+
+  block = timings[first..end]
+  room = until - from
+  prove every lengths: [Int] {
+    if are_in_limits(timings, lengths) {
+      least_time(block) <= lengths[..end].sum() - lengths[..first].sum() <= most_time(block)
+    }
+  } by {
+    block_is_bounded(timings, lengths, first, end)
+  }
+
+  if refusal(block, room) is some(reason) { fail Impossible { first, end, from, until, reason } }
+  share_out(block, room)
+}
+
+fn refusal(block: [Timing], room: Int) -> Reason? {
+  claim (result is none) == (least_time(block) <= room <= most_time(block))
+
+  least = block.sum(timing => Int(timing.shortest))
+  most = block.sum(timing => Int(timing.longest))
+  if room < 0 { return :out_of_order }
+  if room < least { return :need_at_least(least) }
+  if room > most { return :fill_at_most(most) }
+  none
+}
+
+// Starts every segment at its minimum, and hands out the rest of the room a second at a time. So
+// all end at the same share of their wanted lengths, but for those that a limit stops.
+fn share_out(block: [Timing], room: Int) -> List<Int> {
+  proved require least_time(block) <= room <= most_time(block)
+  claim result.sum() == room and are_in_limits(block, result)
+
+  var lengths = block.map(timing => Int(timing.shortest))
+  for given in lengths.sum()..room {
+    invariant lengths.sum() == given and are_in_limits(block, lengths)
+
+    at = neediest(block, lengths) else panic("the maximums add up to the room, or more")
+    lengths[at] += 1
+  }
+
+  lengths
+}
+
+// Of the segments that may still grow, finds the one with the least share of its wanted length.
+fn neediest(block: [Timing], lengths: [Int]) -> Size? {
+  require lengths.size == block.size
+  claim if result is some(at) { at < block.size and lengths[at] < block[at].longest }
+  claim if result is none {
+    every i in 0..block.size { lengths[i] >= block[i].longest }
+  }
+
+  var found: Size? = none
+  for at, timing in block {
+    if lengths[at] >= timing.longest { continue }
+    if found is some(rival)
+        and lengths[rival] * timing.wanted <= lengths[at] * block[rival].wanted {
+      continue
+    }
+
+    found = at
+  }
+
+  found
+}
+
+spec fn least_time(block: [Timing]) -> Int { block.sum(timing => Int(timing.shortest)) }
+spec fn most_time(block: [Timing]) -> Int { block.sum(timing => Int(timing.longest)) }
+
+proof fn block_is_bounded(timings: [Timing], lengths: [Int], first: Int, end: Int) {
+  require 0 <= first <= end <= timings.size, are_in_limits(timings, lengths)
+  claim least_time(timings[first..end]) <= lengths[..end].sum() - lengths[..first].sum()
+  claim lengths[..end].sum() - lengths[..first].sum() <= most_time(timings[first..end])
+
+  if first < end { block_is_bounded(timings, lengths, first, end - 1) }
+}
