@@ -34,7 +34,9 @@ pub fn read_rows(text: Str, required: [Str]) -> List<Row> {
       for at, cell in reader.row { cells[reader.names[at]] = unicode.words(cell).join(" ") }
       if cells.any((_, cell) => not cell.is_empty()) { rows.push(Row { line: reader.line, cells }) }
     }
-  } catch csv.ParseError(e) { fail BadLine { line: e.line, message: "{e.kind.message()}" } }
+  } catch csv.ParseError(e) {
+    fail BadLine { line: e.line, message: "{e.kind.message()}" }
+  }
 
   rows
 }

@@ -51,3 +51,6 @@ pub fn clock(seconds: Int) -> Text {
 
   "{(seconds / hour).zero_pad(2)}:{(seconds % hour / 60).zero_pad(2)}:{(seconds % 60).zero_pad(2)}"
 }
+
+// Writes the top of an hour, as in 06:00.
+pub fn hour_name(number: Int) -> Text { "{number.zero_pad(2)}:00" }
