@@ -49,5 +49,9 @@ pub fn Name.new(text: Str) -> Name { Name { text, key: unicode.name_key(text) } 
 pub fn Row.segment_name(self) -> Name {
   text = @get("segment")
   if text.is_empty() { fail @expected("segment", "a name") }
+  if text.char_list().any(c => unicode.category(c) is :control) {
+    fail @error("the segment's name has a control character in it")
+  }
+
   Name(text)
 }
