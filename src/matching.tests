@@ -1,0 +1,122 @@
+import ./samples { back_to_back, hour_of, seven, six }
+
+const clock: [(Str, Int)] = [
+  ("News", 300),
+  ("Music", 900),
+  ("Ads", 120),
+  ("Music", 480),
+  ("Calls", 1200),
+  ("Music", 420),
+  ("Ads", 180),
+]
+
+// For each slot of these hours, the position of its entry, or - if it has none.
+fn matches(numbers: [Int], from: Int, aired: [(Str, Int)]) -> Text {
+  slots = numbers.flat_map(number => copy hour_of(number, clock).slots)
+  found = match_entries(slots, back_to_back(from, aired))
+  found.map(at => if at is some(position) { "{position}" } else { "-" }).join(" ")
+}
+
+expect matches([6], six, clock) == "0 1 2 3 4 5 6"
+expect matches([6], six, []) == "- - - - - - -"
+
+test "names match in any case, and however an accent was typed" {
+  slots = hour_of(6, [("Ìròyìn", 3600)]).slots
+  expect match_entries(slots, back_to_back(six, [("I\u{300}RÒYÌN", 60)])) == [some(0)]
+}
+
+test "a late segment isn't taken for the shorter one that was due by then" {
+  expect matches([6], six, [("News", 1320), ("Music", 900), ("Calls", 1200)]) == "0 1 - - 2 - -"
+}
+
+test "the end of an hour that spills over still belongs to it" {
+  late = [("News", 600)] + clock[1..]
+  expect matches([6], six, late) == "0 1 2 3 4 5 6"
+  expect matches([6, 7], six, late + clock) == "0 1 2 3 4 5 6 7 8 9 10 11 12 13"
+}
+
+test "an unplanned item is left over" {
+  expect matches([6], six, clock[..2] + [("Newsflash", 90)] + clock[2..]) == "0 1 3 4 5 6 7"
+}
+
+test "segments that swapped places are both found" {
+  swapped = [clock[0], clock[1], clock[2], clock[4], clock[3], clock[5], clock[6]]
+  expect matches([6], six, swapped) == "0 1 2 4 3 5 6"
+}
+
+test "a dropped segment isn't looked for in the next show" {
+  next_show = [("News", 300), ("Ads", 180)]
+  expect matches([6], six, clock[..5] + [("Music", 600)] + next_show) == "0 1 2 3 4 5 -"
+}
+
+test "a long bulletin isn't swapped for a better one from the show before" {
+  aired = [("News", 300), ("Music", 300), ("News", 400)] + clock[1..]
+  expect matches([6], six - 600, aired) == "2 3 4 5 6 7 8"
+}
+
+test "a log of one hour is kept to that hour" {
+  expect matches([6, 7], seven, [("Ads", 30)] + clock) == "- - - - - - - 1 2 3 4 5 6 7"
+  expect matches([6, 7], six, clock[..6] + [("Ads", 120)]) == "0 1 2 3 4 5 6 - - - - - - -"
+}
+
+test "an entry half an hour from its segment isn't matched" {
+  expect matches([6], six + 1799, [("News", 300)]) == "0 - - - - - -"
+  expect matches([6], six + 1800, [("News", 300)]) == "- - - - - - -"
+}
+
+type Title = music | ads | calls
+type Minutes = Int where 1 <= it <= 9
+
+fn parts(drawn: [(Title, Minutes)]) -> List<(Str, Int)> {
+  drawn.first_items(6).map(((title, minutes)) => (title.name, minutes * 60))
+}
+
+// Tries every way to pair the two lists off in order, and returns the best one's totals.
+fn best_by_brute_force(slots: [Slot], entries: [Entry]) -> (Int, Int, Int) {
+  if slots.is_empty() or entries.is_empty() { return (0, 0, 0) }
+  var best = min(best_by_brute_force(slots[1..], entries), best_by_brute_force(slots, entries[1..]))
+  apart = (entries[0].start - slots[0].start).abs()
+  if slots[0].segment.name.text == entries[0].name.text and apart < 1800 {
+    (count, lengths, starts) = best_by_brute_force(slots[1..], entries[1..])
+    paired = (count - 1, lengths + (entries[0].length - slots[0].length).abs(), starts + apart)
+    best = min(best, paired)
+  }
+
+  best
+}
+
+test "the reading in order is the best that there is" (
+  planned: List<(Title, Minutes)>,
+  aired: List<(Title, Minutes)>,
+) {
+  rest = 3600 - parts(planned).sum(part => part.1)
+  slots = hour_of(6, parts(planned) + [("music", rest)]).slots
+  entries = back_to_back(six, parts(aired))
+  var count = 0, lengths = 0, starts = 0
+  for at, found in match_in_order(slots, entries) {
+    entry = entries[found else continue]
+    count -= 1
+    lengths += (entry.length - slots[at].length).abs()
+    starts += (entry.start - slots[at].start).abs()
+  }
+
+  expect (count, lengths, starts) == best_by_brute_force(slots, entries)
+}
+
+test "an entry stands for at most one segment, of its own name" (
+  planned: List<(Title, Minutes)>,
+  before: List<(Title, Minutes)>,
+  after: List<(Title, Minutes)>,
+  is_seven_planned: Bool,
+) {
+  hour = [("music", 3600 - parts(planned).sum(part => part.1))] + parts(planned)
+  var slots = copy hour_of(6, hour).slots
+  if is_seven_planned { slots.extend(hour_of(7, hour.reversed()).slots) }
+  entries = back_to_back(seven - parts(before).sum(part => part.1), parts(before) + parts(after))
+  var used = Set<Int>()
+  for at, found in match_entries(slots, entries) {
+    position = found else continue
+    expect used.add(position)
+    expect entries[position].name.text == slots[at].segment.name.text
+  }
+}
