@@ -1,10 +1,10 @@
 // The fitted plan. Everything that's printed or drawn as planned comes from an `Hour`.
 import ./fit { Impossible }
 import ./plan { Draft, HourNumber, Segment }
-import ./times
+import ./times { Length, TimeOfDay }
 
 // A segment and its place. `start` counts seconds from midnight, as the times in a log do.
-pub data Slot { segment: Segment, start: Int, length: Int }
+pub data Slot { segment: Segment, start: TimeOfDay, length: Length }
 
 pub fn Slot.end(self) -> Int { @start + @length }
 pub fn Slot.is_fixed(self) -> Bool { @segment.timing.fixed_start is not none }

@@ -1,0 +1,57 @@
+// What counts as a late start, an overrun and a habit.
+import ./logs { Entry }
+import ./schedule { Slot }
+import ./times { Seconds }
+
+// Negative if the segment started early.
+pub fn late_start(slot: Slot, entry: Entry) -> Int { entry.start - slot.start }
+
+pub fn late_end(slot: Slot, entry: Entry) -> Int { entry.end() - slot.end() }
+
+// How much longer than planned a segment ran, or 0 if that's within the tolerance.
+pub fn overrun(slot: Slot, entry: Entry, tolerance: Seconds) -> Int {
+  claim result == if ran_long(slot, entry, tolerance) { entry.length - slot.length } else { 0 }
+
+  // A segment that hands on no more lateness than it was handed isn't blamed.
+  claim if late_end(slot, entry) <= late_start(slot, entry) { result == 0 }
+
+  extra = entry.length - slot.length
+  if extra > tolerance { extra } else { 0 }
+}
+
+spec fn ran_long(slot: Slot, entry: Entry, tolerance: Int) -> Bool {
+  entry.length > slot.length + tolerance
+}
+
+pub proof fn start_is_ignored(slot: Slot, on_time: Entry, late: Entry, tolerance: Seconds) {
+  require on_time.length == late.length
+  claim overrun(slot, on_time, tolerance) == overrun(slot, late, tolerance)
+}
+
+// How many mornings a segment overran on, and the median of those overruns.
+pub data Habit { mornings: Int, typical: Int }
+
+// `airings` has an entry for each morning that the segment aired.
+pub fn habit(slot: Slot, airings: [Entry], tolerance: Seconds) -> Habit? {
+  spec long_mornings = airings.count(entry => ran_long(slot, entry, tolerance))
+  claim (result is not none) == (long_mornings >= 2 and 2 * long_mornings > airings.size)
+  claim if result is some(found) { found.mornings == long_mornings }
+
+  // The figure that's called out is one by which the segment itself really ran long.
+  claim if result is some(found) {
+    found.typical > tolerance
+      and any entry in airings { entry.length == slot.length + found.typical }
+  }
+
+  long = airings.filter(entry => overrun(slot, entry, tolerance) > 0)
+  if long.size < 2 or long.size * 2 <= airings.size { return none }
+  Habit { mornings: long.size, typical: median(long.map(entry => overrun(slot, entry, tolerance))) }
+}
+
+// Of two in the middle it takes the lower, so that one bad morning out of two doesn't set it.
+pub fn median(values: [Int]) -> Int {
+  require not values.is_empty()
+  claim values.has(result)
+
+  values.sorted()[(values.size - 1) / 2]
+}
