@@ -7,7 +7,8 @@ import ./logs { Entry }
 import ./schedule { Slot }
 import ./times
 
-// An entry this far from a segment's planned start isn't that segment.
+// An entry this far from a segment's planned start isn't that segment, unless the show was held up.
+// Hours tend to look alike, so with no limit one could be read as its neighbor.
 const reach = 30 * 60
 
 // `slots` are those of every planned hour, and both lists are in order of time. Returns, for each
@@ -33,6 +34,7 @@ fn beats(reading: Reading, rival: Reading?) -> Bool {
 fn match_in_order(slots: [Slot], entries: [Entry]) -> List<Size?> {
   // `best[n]` is the best reading of the entries so far that uses only the first n slots.
   var best = List.filled(slots.size + 1, some(Reading {})), pairs = List<Pair>()
+  var longest_hold_up = 0
   for entry_at, entry in entries {
     var next = leaving_out(entry, slots, best)
     for at, slot in slots {
@@ -40,7 +42,7 @@ fn match_in_order(slots: [Slot], entries: [Entry]) -> List<Size?> {
         next[at + 1] = without_slot
       }
 
-      if not (could_be(entry, slot) and is_logged(slot, entries)) { continue }
+      if not (could_be(entry, slot, longest_hold_up) and is_logged(slot, entries)) { continue }
       before = best[at] else continue
       paired = Reading {
         matches: before.matches + 1,
@@ -56,6 +58,7 @@ fn match_in_order(slots: [Slot], entries: [Entry]) -> List<Size?> {
     }
 
     best = next
+    longest_hold_up = max(longest_hold_up, hold_up(entry, slots))
   }
 
   winner = best[slots.size] else panic("leaving every entry out is always a reading")
@@ -71,15 +74,28 @@ fn match_in_order(slots: [Slot], entries: [Entry]) -> List<Size?> {
 // Returns the readings in which `entry` matches nothing. If it starts outside the planned hours,
 // it's then another show's, and nothing may be matched across it.
 fn leaving_out(entry: Entry, slots: [Slot], best: [Reading?]) -> List<Reading?> {
-  if slots.any(slot => is_same_hour(slot.start, entry.start)) { return copy best }
+  if is_in_planned_hours(entry, slots) { return copy best }
   earlier = slots.count(slot => slot.start < entry.start)
   var readings = List<Reading?>.filled(best.size, none)
   readings[earlier] = best[earlier]
   readings
 }
 
-fn could_be(entry: Entry, slot: Slot) -> Bool {
-  (entry.start - slot.start).abs() < reach and entry.name.key == slot.segment.name.key
+fn could_be(entry: Entry, slot: Slot, held_up: Int = 0) -> Bool {
+  -reach < entry.start - slot.start < reach + held_up and is_namesake(entry, slot)
+}
+
+fn is_namesake(entry: Entry, slot: Slot) -> Bool { entry.name.key == slot.segment.name.key }
+
+// The least that an entry delayed the show, whichever segment it was.
+fn hold_up(entry: Entry, slots: [Slot]) -> Int {
+  if not is_in_planned_hours(entry, slots) { return 0 }
+  var allowed = 0
+  for slot in slots {
+    if is_namesake(entry, slot) { allowed = max(allowed, slot.length) }
+  }
+
+  max(entry.length - allowed, 0)
 }
 
 // A log of part of the show says nothing about the hours before it begins or after it ends.
@@ -89,7 +105,9 @@ fn is_logged(slot: Slot, entries: [Entry]) -> Bool {
   first.start / times.hour <= slot.start / times.hour <= last.start / times.hour
 }
 
-fn is_same_hour(a: Int, b: Int) -> Bool { a / times.hour == b / times.hour }
+fn is_in_planned_hours(entry: Entry, slots: [Slot]) -> Bool {
+  slots.any(slot => slot.start / times.hour == entry.start / times.hour)
+}
 
 // Matches a segment that aired out of order, where that takes no guessing: its hour has just one
 // slot and one entry of that name left over.

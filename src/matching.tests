@@ -64,6 +64,14 @@ test "an entry half an hour from its segment isn't matched" {
   expect matches([6], six + 1800, [("News", 300)]) == "- - - - - - -"
 }
 
+test "the show is followed past a hold-up of more than half an hour" {
+  aired = each([("News", 2700)], [("News", 300), ("President's address", 2400)])
+  entries = back_to_back(six, aired + clock[1..])
+  found = match_entries(hour_of(6, clock).slots, entries)
+  expect found.filter_map(at => at).map(at => Int(entries[at].length))[1..]
+    == [900, 120, 480, 1200, 420, 180]
+}
+
 type Title = music | ads | calls
 type Minutes = Int where 1 <= it <= 9
 
@@ -72,12 +80,23 @@ fn parts(drawn: [(Title, Minutes)]) -> List<(Str, Int)> {
 }
 
 // Tries every way to pair the two lists off in order, and returns the best one's totals.
-fn best_by_brute_force(slots: [Slot], entries: [Entry]) -> (Int, Int, Int) {
+fn best_by_brute_force(
+  slots: [Slot],
+  entries: [Entry],
+  plan: [Slot],
+  lost: Int,
+) -> (Int, Int, Int) {
   if slots.is_empty() or entries.is_empty() { return (0, 0, 0) }
-  var best = min(best_by_brute_force(slots[1..], entries), best_by_brute_force(slots, entries[1..]))
-  apart = (entries[0].start - slots[0].start).abs()
-  if slots[0].segment.name.text == entries[0].name.text and apart < 1800 {
-    (count, lengths, starts) = best_by_brute_force(slots[1..], entries[1..])
+  namesakes = plan.filter(slot => slot.segment.name.text == entries[0].name.text)
+  lost_after = max(lost, entries[0].length - (namesakes.map(slot => Int(slot.length)).max() else 0))
+  var best = min(
+    best_by_brute_force(slots[1..], entries, plan, lost),
+    best_by_brute_force(slots, entries[1..], plan, lost_after),
+  )
+  late = entries[0].start - slots[0].start
+  apart = late.abs()
+  if slots[0].segment.name.text == entries[0].name.text and -1800 < late < 1800 + lost {
+    (count, lengths, starts) = best_by_brute_force(slots[1..], entries[1..], plan, lost_after)
     paired = (count - 1, lengths + (entries[0].length - slots[0].length).abs(), starts + apart)
     best = min(best, paired)
   }
@@ -100,7 +119,7 @@ test "the reading in order is the best that there is" (
     starts += (entry.start - slots[at].start).abs()
   }
 
-  expect (count, lengths, starts) == best_by_brute_force(slots, entries)
+  expect (count, lengths, starts) == best_by_brute_force(slots, entries, slots, 0)
 }
 
 test "an entry stands for at most one segment, of its own name" (
