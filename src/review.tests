@@ -1,0 +1,63 @@
+import ./samples { back_to_back, hour_of, seven, six }
+
+fn morning(day: Int, take entries: List<Entry>) -> Morning {
+  Morning { date: time.Date.of(2027, 1, day) else panic("that's a date"), entries }
+}
+
+test "only the segment that ran long is blamed, though all that follow are late" {
+  clock = [("News", 300), ("Calls", 1500), ("Music", 1800)]
+  aired = back_to_back(six, [("News", 300), ("Calls", 1620), ("Music", 1800)] + clock)
+  reviews =
+    review_show([hour_of(6, clock), hour_of(7, clock)], [4, 5].map(d => morning(d, aired)), 15)
+  segments = reviews.flat_map(review => copy review.segments)
+  expect segments.map(segment => segment.habit?.typical else 0) == [0, 120, 0, 0, 0, 0]
+  expect segments.filter_map(segment => segment.usual_lateness())
+    == [(0, 0), (0, 120), (120, 120), (120, 120), (120, 120), (120, 120)]
+  expect reviews[1].rings[0].items.map(item => item.belongs_to(reviews[1].hour))
+    == [false, true, true, true]
+}
+
+test "a morning only counts for the hours that it logged" {
+  clock = [("Music", 3590), ("Ident", 10)]
+  spills = morning(4, back_to_back(six, [("Music", 3620), ("Ident", 10)]))
+  later = morning(5, back_to_back(seven, clock[..1]))
+  reviews = review_show([hour_of(6, clock), hour_of(7, clock)], [spills, later], 15)
+  expect reviews.map(review => review.rings.map(ring => Int(ring.date.day))) == [[4], [5]]
+  expect reviews[1].segments.map(segment => segment.airings.size) == [1, 0]
+}
+
+type Title = music | ads | calls
+type Minutes = Int where 1 <= it <= 7
+type Delay = Int where 16 <= it <= 5400
+
+// The opener runs long, and the rest air at their planned lengths or not at all. Those that air are
+// late by the opener's overrun, less what the drops win back, and may spill into the next hour.
+test "whatever is dropped, an inherited delay is never an overrun" (
+  drawn: List<(Title, Minutes, Bool)>,
+  delay: Delay,
+) {
+  steps = drawn.first_items(8).map(((title, minutes, airs)) => ((title.name, minutes * 60), airs))
+  (before, after) = (steps[..steps.size / 2], steps[steps.size / 2..])
+  opener = 3600 - before.sum(step => step.0.1)
+  closer = 3600 - after.sum(step => step.0.1)
+  hours = [
+    hour_of(6, [("Opener", opener)] + before.map(step => step.0)),
+    hour_of(7, after.map(step => step.0) + [("Closer", closer)]),
+  ]
+  var entries = back_to_back(six, [("Opener", opener + delay)]), due = six + opener
+  for (part, airs) in steps {
+    // The rule is about lateness. The matching doesn't follow a show that's half an hour early.
+    start = max(entries[entries.size - 1].end(), due - 1799)
+    if airs { entries.append(back_to_back(start, [part])) }
+    due += part.1
+  }
+
+  // A last word at 07:59 or later keeps both hours in the log.
+  entries.append(back_to_back(max(entries[entries.size - 1].end(), seven + 3540), [("Bye", 60)]))
+  for review in review_show(hours, [morning(4, entries), morning(5, entries)], 15) {
+    for segment in review.segments {
+      is_opener = segment.slot.segment.name.text == "Opener"
+      expect (segment.habit?.typical else 0) == if is_opener { Int(delay) } else { 0 }
+    }
+  }
+}
