@@ -2,17 +2,24 @@
 import cli
 import io
 import system
+import ./logs { Logbook, Morning }
 import ./plan
 import ./report
+import ./review { Review }
 import ./schedule { Hour }
 import ./sheet
+import ./times
 
-// Fits each hour of a radio show's plan.
+// Fits each hour of a radio show's plan, and compares it with what aired.
 data Options {
   plan: cli.File,  // CSV with the columns hour, segment, kind, start, length, min and max
+  logs: List<cli.File>,  // CSV with the columns date, start, length and segment
+  tolerance: times.Seconds = 15,  // let a segment run this much too long
 }
 
-Options is cli.Cli { plan as "PLAN" }
+Options is cli.Cli {
+  plan as "PLAN", logs as "LOG", tolerance as "--tolerance SECONDS"
+}
 
 type Failure = impossible_hours(List<Text>) | bad_input(Text) | write_failed(Text)
 
@@ -35,9 +42,26 @@ fn fit_hours(drafts: [plan.Draft]) -> List<Hour> {
   hours
 }
 
+fn load_mornings(files: [cli.File]) -> List<Morning> {
+  var logbook = Logbook()
+  for file in files { load(file, text => logbook.add(text)) }
+  logbook.mornings()
+}
+
+fn warn_of_unused(mornings: [Morning], reviews: [Review]) {
+  for morning in mornings {
+    if not reviews.any(hour => hour.rings.any(ring => ring.date == morning.date)) {
+      complain("{morning.date} is left out, since none of its log is in a planned hour")
+    }
+  }
+}
+
 fn run(options: Options) {
   hours = fit_hours(load(options.plan, text => plan.parse(text)))
-  output = report.render(hours)
+  mornings = load_mornings(options.logs)
+  reviews = review.review_show(hours, mornings, options.tolerance)
+  warn_of_unused(mornings, reviews)
+  output = report.render(reviews)
   io.with_stdout(add => add(output)) catch e { fail Failure.write_failed("{e.unquoted()}") }
 }
 

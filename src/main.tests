@@ -12,13 +12,31 @@ const small_plan = """
   6,Ads,ads,,4:00,,
   """
 
+const small_log = """
+  date,start,length,segment
+  2027-01-04,06:00:00,6:00,News
+  2027-01-04,06:06:00,25:00,Music
+  2027-01-04,06:31:00,2:10,Traffic
+  2027-01-04,06:33:10,27:00,Calls
+  2027-01-05,06:00:00,5:40,News
+  2027-01-05,06:05:40,25:00,Music
+  2027-01-05,06:30:40,2:10,Traffic
+  2027-01-05,06:32:50,0:30,Newsflash
+  2027-01-05,06:33:20,24:00,Calls
+  """
+
 fn with_tool(scene: fn()) {
-  scenarios.run(main, autostart: false, files: [("plan.csv", small_plan)], scene)
+  scenarios.run(
+    main,
+    autostart: false,
+    files: [("plan.csv", small_plan), ("log.csv", small_log)],
+    scene,
+  )
 }
 
 test "the fitted plan is printed" with scenarios {
   stdout = """
-    The 06:00 hour
+    The 06:00 hour, no mornings logged
     start            segment  length
     06:00:00  fixed  News       5:00
     06:05:00         Music     25:00
@@ -28,6 +46,36 @@ test "the fitted plan is printed" with scenarios {
 
     """
   with_tool(() => { expect run_command("plan.csv") == CommandResult { stdout } })
+}
+
+test "the logs are compared with the plan" with scenarios {
+  stdout = """
+    The 06:00 hour, 2 mornings
+    start            segment  length  aired  usual start  habitual overrun
+    06:00:00  fixed  News       5:00      2         0:00  +0:40 on 2 of 2 mornings
+    06:05:00         Music     25:00      2        +0:40
+    06:30:00  fixed  Traffic    2:00      2        +0:40
+    06:32:00         Calls     24:00      2        +1:10
+    06:56:00         Ads        4:00      0
+    2027-01-04  didn't air: Ads, planned for 06:56:00
+    2027-01-05  didn't air: Ads, planned for 06:56:00
+    2027-01-05  not in the plan: Newsflash, 0:30 from 06:32:50
+
+    """
+  with_tool(() => {
+    expect run_command("plan.csv log.csv") == CommandResult { stdout }
+    expect run_command("plan.csv log.csv --tolerance 9").stdout.contains("+0:10 on 2 of 2")
+    expect run_command("plan.csv log.csv --tolerance=-1").exit_code == 2
+  })
+}
+
+test "a morning that misses every planned hour gets a warning" with scenarios {
+  stderr = "showclock: 2027-01-06 is left out, since none of its log is in a planned hour\n"
+  with_tool(() => {
+    write_file("utc.csv", "date,start,length,segment\n2027-01-06,05:00:00,5:00,News\n")
+    stdout = run_command("plan.csv log.csv").stdout
+    expect run_command("plan.csv log.csv utc.csv") == CommandResult { stdout, stderr }
+  })
 }
 
 test "every impossible hour is reported, and nothing is printed" with scenarios {
@@ -59,10 +107,12 @@ fn refused(message: Str) -> CommandResult {
   CommandResult { exit_code: 2, stderr: "showclock: {message}\n" }
 }
 
-test "a plan that can't be read is named" with scenarios {
+test "a file that can't be read is named" with scenarios {
   with_tool(() => {
     write_file("bad.csv", "{plan_header}6,News,news,,,,\n")
     expect run_command("bad.csv") == refused("bad.csv, line 2: give a length or a min")
+    expect run_command("plan.csv log.csv log.csv")
+      == refused("log.csv, line 2: News at 06:00:00 on 2027-01-04 is logged twice")
     expect run_command("gone.csv") == refused("gone.csv: no such file or folder")
   })
 }

@@ -1,17 +1,74 @@
-// The fitted plan as text.
+// The fitted plan as text, and how the mornings went against it.
 import unicode
-import ./schedule { Hour }
+import ./drift { Habit }
+import ./review { History, Review, Ring }
 import ./times
 
-pub fn render(hours: [Hour]) -> Text { hours.map(hour => hour_table(hour)).join("\n") }
+pub fn render(reviews: [Review]) -> Text { reviews.map(review => hour_report(review)).join("\n") }
 
-fn hour_table(hour: Hour) -> Text {
-  var rows: List<List<Text>> = [["start", "", "segment", "length"]]
-  for slot in hour.slots {
-    pin = if slot.is_fixed() { "fixed" } else { "" }
-    rows.push([times.clock(slot.start), pin, slot.segment.name.text, times.minutes(slot.length)])
+// Says how often and by how much, as in "+1:20 on 4 of 5 mornings".
+pub fn describe_habit(habit: Habit, segment: History) -> Text {
+  "{times.signed(habit.typical)} on {habit.mornings} of {segment.airings.size} mornings"
+}
+
+pub fn describe_mornings(review: Review) -> Text {
+  if review.rings.is_empty() { return "no mornings logged" }
+  review.rings.size.with_noun("morning", "mornings")
+}
+
+fn hour_report(review: Review) -> Text {
+  var text = "The {times.hour_name(review.hour.number)} hour, {describe_mornings(review)}\n"
+  text.add(segment_table(review))
+  for ring in review.rings {
+    for remark in remarks(review, ring) { text.add("{ring.date}  {remark}\n") }
   }
 
-  columns = unicode.format_table(rows, [:left, :left, :left, :right])
-  "The {times.hour_name(hour.number)} hour\n{columns}"
+  text
+}
+
+fn segment_table(review: Review) -> Text {
+  has_logs = not review.rings.is_empty()
+  var header: List<Text> = ["start", "", "segment", "length"]
+  if has_logs { header.append(["aired", "usual start", "habitual overrun"]) }
+  var rows: List<List<Text>> = [header]
+  for segment in review.segments {
+    slot = segment.slot
+    pin = if slot.is_fixed() { "fixed" } else { "" }
+    var row: List<Text> = [
+      times.clock(slot.start),
+      pin,
+      slot.segment.name.text,
+      times.minutes(slot.length),
+    ]
+    if has_logs {
+      row.push("{segment.airings.size}")
+      if segment.usual_lateness() is some((at_start, _)) { row.push(times.signed(at_start)) }
+      if segment.habit is some(habit) { row.push(describe_habit(habit, segment)) }
+    }
+
+    rows.push(row)
+  }
+
+  unicode.format_table(rows, [:left, :left, :left, :right, :right, :right, :left])
+}
+
+// Lists what couldn't be matched, which is also where a misspelled name shows up.
+fn remarks(review: Review, ring: Ring) -> List<Text> {
+  var found = List<Text>()
+  for slot in review.hour.slots {
+    if ring.airing(slot) is none {
+      found.push("didn't air: {slot.segment.name.text}, planned for {times.clock(slot.start)}")
+    }
+  }
+
+  for item in ring.items {
+    if item.slot is none and item.belongs_to(review.hour) {
+      entry = item.entry
+      found.push(
+        "not in the plan: {entry.name.text}, {times.minutes(entry.length)} from {times.clock(entry.start)}"
+      )
+    }
+  }
+
+  found
 }
