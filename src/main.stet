@@ -1,7 +1,8 @@
-// The command: it reads the files, and prints what the other modules make of them.
+// The command: it reads the files, and prints or saves what the other modules make of them.
 import cli
 import io
 import system
+import ./chart
 import ./logs { Logbook, Morning }
 import ./plan
 import ./report
@@ -10,15 +11,18 @@ import ./schedule { Hour }
 import ./sheet
 import ./times
 
-// Fits each hour of a radio show's plan, and compares it with what aired.
+// Fits each hour of a radio show's plan, and charts it against what aired, as SVG.
 data Options {
   plan: cli.File,  // CSV with the columns hour, segment, kind, start, length, min and max
   logs: List<cli.File>,  // CSV with the columns date, start, length and segment
+  out: cli.File?,  // save to this file instead of printing
+  text: Bool,  // write a text report instead of the chart
+  title: Text = "The Breakfast Show Clock",  // the chart's heading
   tolerance: times.Seconds = 15,  // let a segment run this much too long
 }
 
 Options is cli.Cli {
-  plan as "PLAN", logs as "LOG", tolerance as "--tolerance SECONDS"
+  plan as "PLAN", logs as "LOG", out as "-o --out FILE", tolerance as "--tolerance SECONDS"
 }
 
 type Failure = impossible_hours(List<Text>) | bad_input(Text) | write_failed(Text)
@@ -56,13 +60,29 @@ fn warn_of_unused(mornings: [Morning], reviews: [Review]) {
   }
 }
 
+fn refuse_to_overwrite_input(options: Options) {
+  out = options.out else return
+  for input in [options.plan] + options.logs {
+    is_same = io.is_same_file(input.path(), out.path()) catch e {
+      fail Failure.bad_input("{e.unquoted()}")
+    }
+
+    if is_same {
+      fail Failure.bad_input("--out would overwrite {input.text()}")
+    }
+  }
+}
+
 fn run(options: Options) {
+  refuse_to_overwrite_input(options)
   hours = fit_hours(load(options.plan, text => plan.parse(text)))
   mornings = load_mornings(options.logs)
   reviews = review.review_show(hours, mornings, options.tolerance)
   warn_of_unused(mornings, reviews)
-  output = report.render(reviews)
-  io.with_stdout(add => add(output)) catch e { fail Failure.write_failed("{e.unquoted()}") }
+  output = if options.text { report.render(reviews) } else { chart.render(options.title, reviews) }
+  io.save_or_print(options.out?.path(), add => add(output)) catch e {
+    fail Failure.write_failed("{e.unquoted()}")
+  }
 }
 
 fn complain(message: Str) { Log.line("showclock: {system.unquoted_line(message)}") }

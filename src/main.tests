@@ -1,5 +1,5 @@
 // These tests run the real main on a simulated machine.
-import server/scenarios { CommandResult, run_command, write_file }
+import server/scenarios { CommandResult, check_all_or_nothing, read_file, run_command, write_file }
 
 const plan_header = "hour,segment,kind,start,length,min,max\n"
 
@@ -45,7 +45,9 @@ test "the fitted plan is printed" with scenarios {
     06:56:00         Ads        4:00
 
     """
-  with_tool(() => { expect run_command("plan.csv") == CommandResult { stdout } })
+  with_tool(() => {
+    expect run_command("plan.csv --text") == CommandResult { stdout }
+  })
 }
 
 test "the logs are compared with the plan" with scenarios {
@@ -63,8 +65,8 @@ test "the logs are compared with the plan" with scenarios {
 
     """
   with_tool(() => {
-    expect run_command("plan.csv log.csv") == CommandResult { stdout }
-    expect run_command("plan.csv log.csv --tolerance 9").stdout.contains("+0:10 on 2 of 2")
+    expect run_command("plan.csv log.csv --text") == CommandResult { stdout }
+    expect run_command("plan.csv log.csv --text --tolerance 9").stdout.contains("+0:10 on 2 of 2")
     expect run_command("plan.csv log.csv --tolerance=-1").exit_code == 2
   })
 }
@@ -114,5 +116,30 @@ test "a file that can't be read is named" with scenarios {
     expect run_command("plan.csv log.csv log.csv")
       == refused("log.csv, line 2: News at 06:00:00 on 2027-01-04 is logged twice")
     expect run_command("gone.csv") == refused("gone.csv: no such file or folder")
+  })
+}
+
+test "the chart is printed, or saved" with scenarios {
+  with_tool(() => {
+    printed = run_command("plan.csv log.csv --title Daybreak").stdout
+    expect printed.starts_with("<svg") and printed.contains(">Daybreak</text>")
+    expect run_command("plan.csv log.csv --title Daybreak -o clock.svg") == CommandResult {}
+    expect read_file("clock.svg") == printed
+    expect run_command("plan.csv -o nowhere/clock.svg").exit_code == 3
+  })
+}
+
+test "an input is never overwritten" with scenarios {
+  with_tool(() => {
+    expect run_command("plan.csv log.csv -o ./log.csv") == refused("--out would overwrite log.csv")
+    expect run_command("plan.csv -o plan.csv") == refused("--out would overwrite plan.csv")
+    expect read_file("log.csv") == small_log and read_file("plan.csv") == small_plan
+  })
+}
+
+test "whatever fails, the saved chart is the old one or the new one" with scenarios {
+  with_tool(() => {
+    write_file("clock.svg", "last week's")
+    check_all_or_nothing("plan.csv -o clock.svg")
   })
 }

@@ -23,8 +23,11 @@ expect_exit 1 "$PROGRAM" plan.csv
 expect_text err 'the 06:00 hour is impossible'
 
 printf '6,Music,music,,,10:00,\n' >> plan.csv
-expect_exit 0 "$PROGRAM" plan.csv
+expect_exit 0 "$PROGRAM" plan.csv --text
 expect_text out '55:00'
+
+expect_exit 0 "$PROGRAM" plan.csv -o clock.svg
+expect_text clock.svg '</svg>'
 
 expect_exit 2 "$PROGRAM" missing
 expect_text err 'no such file or folder'

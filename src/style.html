@@ -1,0 +1,23 @@
+<style>
+svg { font-family: "Helvetica Neue", Helvetica, Arial, "Liberation Sans", sans-serif; }
+text { fill: #26221d; font-size: 15px; }
+.paper { fill: #fcf9f2; }
+.title { font-size: 34px; font-weight: bold; }
+.note { fill: #6b6357; }
+.centered, .hour, .minute, .name { text-anchor: middle; }
+.hour { font-size: 44px; font-weight: bold; }
+.minute { fill: #6b6357; font-size: 14px; }
+.tick { stroke: #a39a8a; fill: none; }
+.divider { stroke: #e4ddcd; }
+.news { fill: #2f4b7c; }
+.music { fill: #1f8268; }
+.traffic { fill: #efb937; }
+.calls { fill: #7d57ad; }
+.ads { fill: #7fc3e6; }
+.other { fill: #b5c46a; }
+.planned { stroke: #fcf9f2; stroke-width: 1.2; }
+.name { font-size: 12.5px; font-weight: bold; }
+.light { fill: #fff; }
+.fixed { stroke: #26221d; stroke-width: 1.3; }
+.pin { fill: #26221d; }
+</style>
