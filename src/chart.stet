@@ -8,11 +8,11 @@ import ./review { Review }
 const style: Html = embed "style.html"
 
 const margin = 40.0
-const heading_height = 130.0
+const heading_height = 150.0
 const side_width = 300.0  // from a face's rim to the margin
 
 pub fn render(title: Str, reviews: [Review]) -> Text {
-  layout = Layout()
+  layout = Layout(reviews)
   width = number(2.0 * (layout.rim + side_width + margin))
   var panels = List<Html>(), top = heading_height
   for review in reviews {
@@ -34,6 +34,7 @@ pub fn render(title: Str, reviews: [Review]) -> Text {
     {style}<rect class='paper' width='100%' height='100%'/>
     <text class='title' x='{margin}' y='62'>{title}</text>
     <g transform='translate({margin},98)'>{plan_key()}</g>
+    <g transform='translate({margin},126)'>{log_key(reviews)}</g>
     {panels}</svg>
 
     """
@@ -47,6 +48,15 @@ fn swatch(class: Str) -> Html {
 fn plan_key() -> Html {
   pin: Html = "<path class='fixed' d='M8,-14 V0'/><circle class='pin' cx='8' r='4'/>"
   key_row(Kind.all.map(kind => (swatch(kind.name), Text(kind.name))) + [(pin, "fixed start")])
+}
+
+fn log_key(reviews: [Review]) -> Html {
+  if reviews.all(review => review.rings.is_empty()) { return "" }
+  key_row([
+    (swatch("aired music"), "as aired, a ring for each morning"),
+    (swatch("overrun"), "overrun"),
+    (swatch("unplanned"), "not in the plan"),
+  ])
 }
 
 fn key_row(items: [(Html, Text)]) -> Html {

@@ -2,6 +2,7 @@
 import markup
 import unicode
 import ./dial { Band, number }
+import ./mornings
 import ./plan { Kind }
 import ./report
 import ./review { Review }
@@ -11,16 +12,21 @@ import ./times
 const plan_band = Band { inner: 100.0, outer: 232.0 }
 
 // The measures that all of a chart's faces share, so that they can be compared.
-pub type Layout { pub readonly rim: F64 }
+pub type Layout { rings: mornings.Rings, pub readonly rim: F64 }
 
-pub fn Layout.new() -> Layout { Layout { rim: plan_band.outer + 8.0 } }
+pub fn Layout.new(reviews: [Review]) -> Layout {
+  rings = mornings.Rings(plan_band.outer + 8.0, reviews)
+  Layout { rings, rim: rings.outer() }
+}
 
 pub fn draw(review: Review, layout: Layout) -> Html {
   hour = review.hour
   planned = hour.slots.map(slot => planned_segment(hour, slot))
   pins =
     hour.slots.filter(slot => slot.is_fixed()).map(slot => pin(slot.start - hour.start(), layout))
-  "{minute_marks(layout.rim)}{planned}{pins}{hub(review)}"
+  aired = layout.rings.draw(review)
+  dates = layout.rings.labels(review)
+  "{minute_marks(layout.rim)}{planned}{aired}{pins}{dates}{hub(review)}"
 }
 
 fn hub(review: Review) -> Html {

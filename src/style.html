@@ -20,4 +20,9 @@ text { fill: #26221d; font-size: 15px; }
 .light { fill: #fff; }
 .fixed { stroke: #26221d; stroke-width: 1.3; }
 .pin { fill: #26221d; }
+.track { stroke: #efe9db; fill: none; }
+.aired { fill-opacity: .5; stroke: #fcf9f2; stroke-width: .8; }
+.overrun { fill: #dc2f1e; }
+.unplanned { fill: #4a453e; }
+.date { font-size: 11px; font-weight: bold; stroke: #fcf9f2; stroke-width: 2.5; stroke-opacity: .75; stroke-linejoin: round; paint-order: stroke; }
 </style>
