@@ -56,6 +56,8 @@ fn log_key(reviews: [Review]) -> Html {
     (swatch("aired music"), "as aired, a ring for each morning"),
     (swatch("overrun"), "overrun"),
     (swatch("unplanned"), "not in the plan"),
+    (swatch("late"), "usually late"),
+    (swatch("early"), "usually early"),
   ])
 }
 

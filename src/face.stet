@@ -7,16 +7,19 @@ import ./plan { Kind }
 import ./report
 import ./review { Review }
 import ./schedule { Hour, Slot }
+import ./swell { Swell }
 import ./times
 
 const plan_band = Band { inner: 100.0, outer: 232.0 }
 
 // The measures that all of a chart's faces share, so that they can be compared.
-pub type Layout { rings: mornings.Rings, pub readonly rim: F64 }
+pub type Layout { rings: mornings.Rings, swell: Swell, pub readonly rim: F64 }
 
 pub fn Layout.new(reviews: [Review]) -> Layout {
   rings = mornings.Rings(plan_band.outer + 8.0, reviews)
-  Layout { rings, rim: rings.outer() }
+  swell = Swell(rings.outer() + 4.0, reviews)
+  has_logs = reviews.any(review => not review.rings.is_empty())
+  Layout { rings, swell, rim: if has_logs { swell.band.outer } else { rings.outer() } }
 }
 
 pub fn draw(review: Review, layout: Layout) -> Html {
@@ -25,8 +28,9 @@ pub fn draw(review: Review, layout: Layout) -> Html {
   pins =
     hour.slots.filter(slot => slot.is_fixed()).map(slot => pin(slot.start - hour.start(), layout))
   aired = layout.rings.draw(review)
+  lateness = layout.swell.draw(review)
   dates = layout.rings.labels(review)
-  "{minute_marks(layout.rim)}{planned}{aired}{pins}{dates}{hub(review)}"
+  "{minute_marks(layout.rim)}{planned}{aired}{lateness}{pins}{dates}{hub(review)}"
 }
 
 fn hub(review: Review) -> Html {

@@ -25,4 +25,7 @@ text { fill: #26221d; font-size: 15px; }
 .overrun { fill: #dc2f1e; }
 .unplanned { fill: #4a453e; }
 .date { font-size: 11px; font-weight: bold; stroke: #fcf9f2; stroke-width: 2.5; stroke-opacity: .75; stroke-linejoin: round; paint-order: stroke; }
+.late { fill: #f4a582; }
+.early { fill: #8fc9c4; }
+.scale { fill: #6b6357; font-size: 11px; }
 </style>
