@@ -1,5 +1,6 @@
 // Lays out the SVG page: a heading, a key, and a face for each hour, one below another.
 import markup
+import ./callouts
 import ./dial { number }
 import ./face { Layout }
 import ./plan { Kind }
@@ -16,12 +17,12 @@ pub fn render(title: Str, reviews: [Review]) -> Text {
   width = number(2.0 * (layout.rim + side_width + margin))
   var panels = List<Html>(), top = heading_height
   for review in reviews {
-    half_height = layout.rim + 60.0
+    half_height = max(layout.rim + 64.0, callouts.height_needed(review) / 2.0)
     center = dial.Point { x: width / 2.0, y: top + half_height }
     panels.push("""
       <path class='divider' d='M{margin},{number(top)} H{number(width - margin)}'/>
       <g transform='translate({center.text()})'>
-      {face.draw(review, layout)}</g>
+      {callouts.draw(review, layout.rim, half_height)}{face.draw(review, layout)}</g>
 
       """)
     top += 2.0 * half_height

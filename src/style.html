@@ -6,7 +6,7 @@ text { fill: #26221d; font-size: 15px; }
 .note { fill: #6b6357; }
 .centered, .hour, .minute, .name { text-anchor: middle; }
 .hour { font-size: 44px; font-weight: bold; }
-.minute { fill: #6b6357; font-size: 14px; }
+.minute { fill: #6b6357; font-size: 14px; stroke: #fcf9f2; stroke-width: 6; stroke-linejoin: round; paint-order: stroke; }
 .tick { stroke: #a39a8a; fill: none; }
 .divider { stroke: #e4ddcd; }
 .news { fill: #2f4b7c; }
@@ -26,6 +26,11 @@ text { fill: #26221d; font-size: 15px; }
 .unplanned { fill: #4a453e; }
 .date { font-size: 11px; font-weight: bold; stroke: #fcf9f2; stroke-width: 2.5; stroke-opacity: .75; stroke-linejoin: round; paint-order: stroke; }
 .late { fill: #f4a582; }
-.early { fill: #8fc9c4; }
+.early { fill: #35b3c4; }
 .scale { fill: #6b6357; font-size: 11px; }
+.bracket { fill: #dc2f1e; }
+.leader { stroke: #dc2f1e; stroke-width: 1.3; fill: none; }
+.left { text-anchor: end; }
+.culprit { font-size: 18px; font-weight: bold; }
+.habit { fill: #c02414; font-size: 16px; font-weight: bold; }
 </style>

@@ -39,7 +39,7 @@ pub fn Swell.draw(self, review: Review) -> Html {
     <path class='late' d='{late}'/>
     <path class='early' d='{early}'/>
     <circle class='tick' r='{on_time}'/>
-    <text class='scale' x='5' y='{number(13.0 - @band.outer)}'>{times.signed(@latest)} at the rim</text>
+    <text class='scale' x='5' y='{number(23.0 - @band.outer)}'>{times.signed(@latest)} at the rim</text>
 
     """
 }
