@@ -1,6 +1,5 @@
 // Calls out an hour's habitual overruns, in a column on each side of its face.
 import markup
-import unicode
 import ./dial { Band, number }
 import ./drift { Habit }
 import ./report
@@ -78,7 +77,7 @@ fn draw_one(callout: Callout, rim: F64, level: F64) -> Html {
   """
     <path class='bracket' d='{bracket}'/><path class='leader' d='{line} L{end.text()}'/>
     <g class='callout {side.name}' transform='translate({origin.text()})'>
-    <text class='culprit' y='-14'>{unicode.truncate(slot.segment.name.text, 24)}</text>
+    <text class='culprit' y='-14'>{dial.shorten(slot.segment.name.text, 13.5)}</text>
     <text class='habit' y='6'>{report.describe_habit(callout.habit, callout.segment)}</text>
     <text class='note' y='25'>planned {times.minutes(slot.length)} from {times.clock(slot.start)}</text>
     </g>

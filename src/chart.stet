@@ -29,11 +29,12 @@ pub fn render(title: Str, reviews: [Review]) -> Text {
   }
 
   height = number(top)
+  heading = dial.shorten(title, (width - 2.0 * margin) / 34.0)
   page: Html = """
     <svg xmlns='http://www.w3.org/2000/svg' width='{width}' height='{height}' viewBox='0 0 {width} {height}'>
     <title>{title}</title>
     {style}<rect class='paper' width='100%' height='100%'/>
-    <text class='title' x='{margin}' y='62'>{title}</text>
+    <text class='title' x='{margin}' y='62'>{heading}</text>
     <g transform='translate({margin},98)'>{plan_key()}</g>
     <g transform='translate({margin},126)'>{log_key(reviews)}</g>
     {panels}</svg>

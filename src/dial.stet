@@ -2,6 +2,7 @@
 // hour, which goes clockwise from the top, and a radius.
 import markup
 import math { tau }
+import unicode
 import ./times
 
 pub data Point { x: F64, y: F64 }
@@ -69,6 +70,35 @@ pub fn label(second: F64, radius: F64, class: Str, text: Str) -> Html {
   "<text class='{class}' x='{number(at.x)}' y='{number(at.y)}' dy='.35em'>{text}</text>"
 }
 
+// Cuts text down to about this many ems of bold type. An SVG can't know its reader's font, so the
+// widths are estimates.
+pub fn shorten(text: Str, ems: F64) -> Text {
+  if estimated_ems(text) <= ems { return text }
+  var kept = "", width = estimated_ems("…")
+  for letter in unicode.graphemes(text) {
+    width += estimated_ems(letter)
+    if width > ems { break }
+    kept.add(letter)
+  }
+
+  "{kept.trim_end()}…"
+}
+
+fn estimated_ems(text: Str) -> F64 {
+  var total = 0.0
+  for c in text.chars {
+    total += match c {
+      ' ' | 'i' | 'l' | 'I' | 'j' | 't' | 'f' | 'r' => 0.33
+      'm' | 'w' | 'M' | 'W' | '…' => 0.9
+      else => F64(unicode.char_width(c)) * if unicode.is_upper(c) { 0.73 } else { 0.58 }
+    }
+  }
+
+  total
+}
+
+expect shorten("Good Morning Lagos", 10.2) == "Good Morning Lagos"
+expect shorten("GOOD MORNING LAGOS", 10.2) == "GOOD MORNING L…"
 expect "{point(0.0, 10.0)} {point(900.0, 10.0)} {point(1800.0, 10.0)}" == "0,-10 10,0 0,10"
 
 expect sector(0, 1800, Band { inner: 1.0, outer: 2.0 })

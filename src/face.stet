@@ -1,6 +1,5 @@
 // Draws one hour as a clock face.
 import markup
-import unicode
 import ./dial { Band, number }
 import ./mornings
 import ./plan { Kind }
@@ -76,7 +75,7 @@ fn planned_segment(hour: Hour, slot: Slot) -> Html {
 fn planned_name(from: Int, slot: Slot) -> Html {
   room = dial.arc_length(slot.length, plan_band.middle())
   if room < 14.0 { return "" }
-  name = unicode.truncate(slot.segment.name.text, 18)
+  name = dial.shorten(slot.segment.name.text, 10.2)
   lines: List<Text> = if room < 32.0 { [name] } else { [name, times.minutes(slot.length)] }
   middle = F64(from) + F64(slot.length) / 2.0
   dial.spoke_label(middle, plan_band.middle(), name_class(slot.segment.kind), lines)

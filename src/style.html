@@ -27,7 +27,7 @@ text { fill: #26221d; font-size: 15px; }
 .date { font-size: 11px; font-weight: bold; stroke: #fcf9f2; stroke-width: 2.5; stroke-opacity: .75; stroke-linejoin: round; paint-order: stroke; }
 .late { fill: #f4a582; }
 .early { fill: #35b3c4; }
-.scale { fill: #6b6357; font-size: 11px; }
+.scale { fill: #6b6357; font-size: 11px; stroke: #fcf9f2; stroke-width: 3; stroke-linejoin: round; paint-order: stroke; }
 .bracket { fill: #dc2f1e; }
 .leader { stroke: #dc2f1e; stroke-width: 1.3; fill: none; }
 .left { text-anchor: end; }
