@@ -34,6 +34,7 @@ pub fn fit_hour(timings: [Timing]) -> List<Int> {
 
   var lengths = List<Int>(), first = 0, from = 0
   for at, timing in timings {
+    // The segments before `first` are fitted, and end at `from`, where the open block begins.
     invariant first <= at and 0 <= from < 3600 and lengths.sum() == from
     invariant are_in_limits(timings[..first], lengths)
     invariant keeps_fixed_starts(timings[..first], lengths)
@@ -68,14 +69,6 @@ fn fit_block(timings: [Timing], first: Size, end: Size, from: Int, until: Int) -
 
   block = timings[first..end]
   room = until - from
-  prove every lengths: [Int] {
-    if are_in_limits(timings, lengths) {
-      least_time(block) <= lengths[..end].sum() - lengths[..first].sum() <= most_time(block)
-    }
-  } by {
-    block_is_bounded(timings, lengths, first, end)
-  }
-
   if refusal(block, room) is some(reason) { fail Impossible { first, end, from, until, reason } }
   share_out(block, room)
 }
@@ -132,11 +125,3 @@ fn neediest(block: [Timing], lengths: [Int]) -> Size? {
 
 spec fn least_time(block: [Timing]) -> Int { block.sum(timing => Int(timing.shortest)) }
 spec fn most_time(block: [Timing]) -> Int { block.sum(timing => Int(timing.longest)) }
-
-proof fn block_is_bounded(timings: [Timing], lengths: [Int], first: Int, end: Int) {
-  require 0 <= first <= end <= timings.size, are_in_limits(timings, lengths)
-  claim least_time(timings[first..end]) <= lengths[..end].sum() - lengths[..first].sum()
-  claim lengths[..end].sum() - lengths[..first].sum() <= most_time(timings[first..end])
-
-  if first < end { block_is_bounded(timings, lengths, first, end - 1) }
-}

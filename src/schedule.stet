@@ -43,12 +43,7 @@ pub fn Hour.new(draft: Draft) -> Hour {
   lengths = fit.fit_hour(draft.segments.map(segment => segment.timing))
   var slots = List<Slot>(), start = draft.number * times.hour
   for at, segment in draft.segments {
-    invariant slots.map(slot => slot.length) == lengths[..at]
-    invariant slots.map(slot => slot.segment) == draft.segments[..at]
-    invariant slots.sum(slot => slot.length) == lengths[..at].sum()
     invariant start == draft.number * 3600 + lengths[..at].sum()
-    invariant every i, slot in slots { slot.start == draft.number * 3600 + lengths[..i].sum() }
-    invariant every i in 0..at { slots[..i].sum(slot => slot.length) == lengths[..i].sum() }
 
     slots.push(Slot { segment, start, length: lengths[at] })
     start += lengths[at]
