@@ -5,6 +5,10 @@
   the segment's own start. So a filler that starts early and stretches to end on time overruns too.
 - **What is habitual?** Taken as overrunning by more than 15 seconds on more than half of the
   mornings that the segment aired, and on at least two.
+- **Which segment was it, when names repeat?** A log gives only names, so if one of two "Music"
+  segments is dropped, it can't say which. The program picks the reading that's closest to the
+  planned lengths, which gives the presenter the benefit of the doubt. Distinct names remove the
+  guess.
 
 ## Rules that must always hold
 1. The planned ring totals exactly 3,600 seconds, with no gap and no overlap.
@@ -14,3 +18,25 @@
 5. A late start inherited from an earlier segment is never counted as an overrun.
 6. One bad morning is never called a habit.
 7. A line of a log stands for at most one planned segment, and only for one of its own name.
+
+## Other rules
+- An hour is also impossible if it would leave dead air, or if its fixed starts are out of order.
+- If any hour is impossible, nothing is written, and each such hour's first problem is reported.
+- A fixed start pins only the start. That segment's length may still be flexible.
+- Every planned length and minimum is at least a second. An odd second goes to the earlier segment.
+- Names match whatever their case and spacing, but accents count. Extra columns are ignored.
+- A morning is matched in order. The reading with the most matches wins, then the one closest to the
+  planned lengths, then the one closest to the planned starts.
+- An entry has to start less than 30 minutes from its segment's planned start. On the late side, the
+  longest hold-up so far that morning, by an unplanned or overlong item, is added to that.
+- A segment that aired out of order is matched if its hour has just one entry and one segment of
+  that name left over.
+- A segment that's logged in several rows matches one of them, and the others are unplanned.
+- A segment that spills past the hour still belongs to its own hour. Outside the planned hours, the
+  first entry that matches nothing ends the show.
+- A morning counts only for the hours that it logged. If that's none, a warning says so.
+- A log row of length 0:00 didn't air. Rows may overlap, but the same name at the same date and
+  time is refused. A morning is one calendar date, in the same local time as the plan.
+- "Usual" lateness and a callout's figure are medians, and the lower of two in the middle. A
+  callout's is taken over just the mornings that overran.
+- `--out` refuses to name one of the inputs.
