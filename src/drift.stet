@@ -43,6 +43,12 @@ pub fn habit(slot: Slot, airings: [Entry], tolerance: Seconds) -> Habit? {
       and any entry in airings { entry.length == slot.length + found.typical }
   }
 
+  // It's their median, and the mornings that kept to time have no say in it.
+  spec long_airings = airings.filter(entry => ran_long(slot, entry, tolerance))
+  claim if result is some(found) {
+    is_median(found.typical, long_airings.map(entry => entry.length - slot.length))
+  }
+
   long = airings.filter(entry => overrun(slot, entry, tolerance) > 0)
   if long.size < 2 or long.size * 2 <= airings.size { return none }
   Habit { mornings: long.size, typical: median(long.map(entry => overrun(slot, entry, tolerance))) }
@@ -51,7 +57,13 @@ pub fn habit(slot: Slot, airings: [Entry], tolerance: Seconds) -> Habit? {
 // Of two in the middle it takes the lower, so that one bad morning out of two doesn't set it.
 pub fn median(values: [Int]) -> Int {
   require not values.is_empty()
-  claim values.has(result)
+  claim values.has(result) and is_median(result, values)
 
   values.sorted()[(values.size - 1) / 2]
+}
+
+// Fewer than half of the values are below it, and at most half are above. Only one number is both.
+pub spec fn is_median(middle: Int, values: [Int]) -> Bool {
+  2 * values.count(value => value < middle) < values.size
+    and 2 * values.count(value => value > middle) <= values.size
 }
