@@ -28,7 +28,8 @@
 - A morning is matched in order. The reading with the most matches wins, then the one closest to the
   planned lengths, then the one closest to the planned starts.
 - An entry has to start less than 30 minutes from its segment's planned start. On the late side, the
-  longest hold-up so far that morning, by an unplanned or overlong item, is added to that.
+  furthest that the show may have been behind so far that morning is added to that. So one gap of
+  30 minutes or more in a log is read as segments that were dropped, and not as a delay.
 - A segment that aired out of order is matched if its hour has just one entry and one segment of
   that name left over.
 - A segment that's logged in several rows matches one of them, and the others are unplanned.

@@ -3,6 +3,7 @@
 // Names repeat, so taking the nearest segment of the same name would go wrong on just the mornings
 // that matter: once the show is late, an entry is nearer to the next segment than to its own. So
 // the whole morning is lined up against the whole plan, in order, and time only settles ties.
+import ./drift
 import ./logs { Entry }
 import ./schedule { Slot }
 import ./times
@@ -34,7 +35,7 @@ fn beats(reading: Reading, rival: Reading?) -> Bool {
 fn match_in_order(slots: [Slot], entries: [Entry]) -> List<Size?> {
   // `best[n]` is the best reading of the entries so far that uses only the first n slots.
   var best = List.filled(slots.size + 1, some(Reading {})), pairs = List<Pair>()
-  var longest_hold_up = 0
+  var behind = 0, furthest_behind = 0
   for entry_at, entry in entries {
     var next = leaving_out(entry, slots, best)
     for at, slot in slots {
@@ -42,7 +43,7 @@ fn match_in_order(slots: [Slot], entries: [Entry]) -> List<Size?> {
         next[at + 1] = without_slot
       }
 
-      if not (could_be(entry, slot, longest_hold_up) and is_logged(slot, entries)) { continue }
+      if not (could_be(entry, slot, furthest_behind) and is_logged(slot, entries)) { continue }
       before = best[at] else continue
       paired = Reading {
         matches: before.matches + 1,
@@ -57,18 +58,34 @@ fn match_in_order(slots: [Slot], entries: [Entry]) -> List<Size?> {
       }
     }
 
+    if slot_reached(best, next) is some(at) {
+      behind = max(drift.late_end(slots[at], entry), 0)
+    } else if is_in_planned_hours(entry, slots) {
+      behind += entry.length
+    }
+
+    furthest_behind = max(furthest_behind, behind)
     best = next
-    longest_hold_up = max(longest_hold_up, hold_up(entry, slots))
   }
 
-  winner = best[slots.size] else panic("leaving every entry out is always a reading")
-  var aired_as = List<Size?>.filled(slots.size, none), link = winner.last
+  var aired_as = List<Size?>.filled(slots.size, none), link = winner(best).last
   while link is some(at) {
     aired_as[pairs[at].slot] = pairs[at].entry
     link = pairs[at].previous
   }
 
   aired_as
+}
+
+fn winner(best: [Reading?]) -> Reading {
+  best[best.size - 1] else panic("leaving every entry out is always a reading")
+}
+
+// If an entry added a match, returns the earliest slot that it can have been. The winner may yet
+// change, and this is the reading in which the show is furthest behind.
+fn slot_reached(before: [Reading?], after: [Reading?]) -> Int? {
+  matches = winner(before).matches
+  try after.find_where(reading => reading is some(found) and found.matches > matches) - 1
 }
 
 // Returns the readings in which `entry` matches nothing. If it starts outside the planned hours,
@@ -86,17 +103,6 @@ fn could_be(entry: Entry, slot: Slot, held_up: Int = 0) -> Bool {
 }
 
 fn is_namesake(entry: Entry, slot: Slot) -> Bool { entry.name.key == slot.segment.name.key }
-
-// The least that an entry delayed the show, whichever segment it was.
-fn hold_up(entry: Entry, slots: [Slot]) -> Int {
-  if not is_in_planned_hours(entry, slots) { return 0 }
-  var allowed = 0
-  for slot in slots {
-    if is_namesake(entry, slot) { allowed = max(allowed, slot.length) }
-  }
-
-  max(entry.length - allowed, 0)
-}
 
 // A log of part of the show says nothing about the hours before it begins or after it ends.
 fn is_logged(slot: Slot, entries: [Entry]) -> Bool {

@@ -72,6 +72,24 @@ test "the show is followed past a hold-up of more than half an hour" {
     == [900, 120, 480, 1200, 420, 180]
 }
 
+test "the show is followed when many small overruns add up to more than half an hour" {
+  planned = [("A", 60), ("B", 60), ("C", 60), ("D", 60), ("Music", 3000), ("Music", 360)]
+  aired = back_to_back(six, [("A", 540), ("B", 540), ("C", 540), ("D", 540), ("Music", 3000)])
+  expect match_entries(hour_of(6, planned).slots, aired) == [some(0), 1, 2, 3, 4, none]
+}
+
+test "an hour that's missing from a log isn't time lost" {
+  shorter_news = [("News", 240), ("Music", 3360)]
+  slots = [
+    hour_of(6, shorter_news),
+    hour_of(7, [("News", 300), ("Music", 3300)]),
+    hour_of(8, shorter_news),
+  ].flat_map(hour => copy hour.slots)
+  entries = back_to_back(six, shorter_news)
+    + back_to_back(8 * 3600, [("Ident", 10), ("News", 300), ("Music", 3290)])
+  expect match_entries(slots, entries) == [some(0), 1, none, none, 3, 4]
+}
+
 type Title = music | ads | calls
 type Minutes = Int where 1 <= it <= 9
 
@@ -79,29 +97,41 @@ fn parts(drawn: [(Title, Minutes)]) -> List<(Str, Int)> {
   drawn.first_items(6).map(((title, minutes)) => (title.name, minutes * 60))
 }
 
-// Tries every way to pair the two lists off in order, and returns the best one's totals.
-fn best_by_brute_force(
-  slots: [Slot],
-  entries: [Entry],
-  plan: [Slot],
-  lost: Int,
-) -> (Int, Int, Int) {
+// Tries every way to pair the two lists off in order, and returns the best one's totals. `lost` has
+// the most time that the show may have lost before each entry.
+fn best_by_brute_force(slots: [Slot], entries: [Entry], lost: [Int]) -> (Int, Int, Int) {
   if slots.is_empty() or entries.is_empty() { return (0, 0, 0) }
-  namesakes = plan.filter(slot => slot.segment.name.text == entries[0].name.text)
-  lost_after = max(lost, entries[0].length - (namesakes.map(slot => Int(slot.length)).max() else 0))
   var best = min(
-    best_by_brute_force(slots[1..], entries, plan, lost),
-    best_by_brute_force(slots, entries[1..], plan, lost_after),
+    best_by_brute_force(slots[1..], entries, lost),
+    best_by_brute_force(slots, entries[1..], lost[1..]),
   )
   late = entries[0].start - slots[0].start
   apart = late.abs()
-  if slots[0].segment.name.text == entries[0].name.text and -1800 < late < 1800 + lost {
-    (count, lengths, starts) = best_by_brute_force(slots[1..], entries[1..], plan, lost_after)
+  if slots[0].segment.name.text == entries[0].name.text and -1800 < late < 1800 + lost[0] {
+    (count, lengths, starts) = best_by_brute_force(slots[1..], entries[1..], lost[1..])
     paired = (count - 1, lengths + (entries[0].length - slots[0].length).abs(), starts + apart)
     best = min(best, paired)
   }
 
   best
+}
+
+fn lost_by_brute_force(slots: [Slot], entries: [Entry]) -> List<Int> {
+  var lost: List<Int> = [0], behind = 0
+  for at, entry in entries {
+    so_far = best_by_brute_force(slots, entries[..at], lost).0
+    behind += entry.length
+    for last, slot in slots {
+      if best_by_brute_force(slots[..last + 1], entries[..at + 1], lost).0 < so_far {
+        behind = max(entry.end() - slot.end(), 0)
+        break
+      }
+    }
+
+    lost.push(max(lost[at], behind))
+  }
+
+  lost
 }
 
 test "the reading in order is the best that there is" (
@@ -119,7 +149,8 @@ test "the reading in order is the best that there is" (
     starts += (entry.start - slots[at].start).abs()
   }
 
-  expect (count, lengths, starts) == best_by_brute_force(slots, entries, slots, 0)
+  expect (count, lengths, starts)
+    == best_by_brute_force(slots, entries, lost_by_brute_force(slots, entries))
 }
 
 test "an entry stands for at most one segment, of its own name" (

@@ -61,3 +61,46 @@ test "whatever is dropped, an inherited delay is never an overrun" (
     }
   }
 }
+
+// What a morning's entries were taken for: each one's planned start, if it has one, and overrun.
+fn verdicts(hours: [Hour], entries: [Entry]) -> List<(Int?, Int)> {
+  items = review_show(hours, [morning(4, copy entries)], 15).flat_map(review => {
+    review.rings.flat_map(ring => ring.items.filter(item => item.belongs_to(review.hour)))
+  })
+
+  items
+    .sorted_by(item => item.entry.start)
+    .map(item => (item.slot.map(slot => Int(slot.start)), item.overrun))
+}
+
+type Extra = Int where 0 <= it <= 420
+type Loss = overrun | dead_air | newsflash
+type Step { title: Title, minutes: Minutes, loss: Loss, extra: Extra }
+
+// Every segment airs, in order, and each loses a little time. The show may end hours late.
+test "as lateness builds up, each segment is blamed for just what it added" (show: [[Step; 8]; 3]) {
+  var hours = List<Hour>(), entries = List<Entry>(), expected = List<(Int?, Int)>(), now = six
+  for number, steps in show {
+    parts = steps[1..].map(step => (step.title.name, step.minutes * 60))
+    hour = hour_of(6 + number, [(steps[0].title.name, 3600 - parts.sum(part => part.1))] + parts)
+    for at, slot in hour.slots {
+      step = steps[at]
+      added = if step.loss is :overrun { Int(step.extra) } else { 0 }
+      entries.push(Entry { name: slot.segment.name, start: now, length: slot.length + added })
+      expected.push((Int(slot.start), if added > 15 { added } else { 0 }))
+      now += slot.length
+
+      // After the planned hours, an unplanned item would be the next show's.
+      if step.loss is :newsflash and step.extra > 0 and now < 9 * 3600 {
+        entries.append(back_to_back(now, [("Newsflash", Int(step.extra))]))
+        expected.push((none, 0))
+      }
+
+      now += step.extra
+    }
+
+    hours.push(hour)
+  }
+
+  expect verdicts(hours, entries) == expected
+}
