@@ -26,15 +26,18 @@
 - Every planned length and minimum is at least a second. An odd second goes to the earlier segment.
 - Names match whatever their case and spacing, but accents count. Extra columns are ignored.
 - A morning is matched in order. The reading with the most matches wins, then the one closest to the
-  planned lengths, then the one closest to the planned starts.
+  planned lengths, then the one that covers the most planned time, then the one closest to the
+  planned starts.
 - An entry has to start less than 30 minutes from its segment's planned start. On the late side, the
   furthest that the show may have been behind so far that morning is added to that. So one gap of
   30 minutes or more in a log is read as segments that were dropped, and not as a delay.
 - A segment that aired out of order is matched if its hour has just one entry and one segment of
-  that name left over.
+  that name left over. Its hour is that of the matched segments on each side of it. Between two
+  hours it's the one whose segment is closer in length, and at either end of the show, the clock's.
 - A segment that's logged in several rows matches one of them, and the others are unplanned.
 - A segment that spills past the hour still belongs to its own hour. Outside the planned hours, the
-  first entry that matches nothing ends the show.
+  first entry that matches nothing in order ends the show, unless it could be a late segment whose
+  name has aired less often than was planned.
 - A morning counts only for the hours that it logged. If that's none, a warning says so.
 - A log row of length 0:00 didn't air. Rows may overlap, but the same name at the same date and
   time is refused. A morning is one calendar date, in the same local time as the plan.

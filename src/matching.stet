@@ -20,13 +20,23 @@ pub fn match_entries(slots: [Slot], entries: [Entry]) -> List<Size?> {
   aired_as
 }
 
-// One way to line up the entries so far. `last` is the position of its latest `Pair`.
-type Reading { matches: Int = 0, length_error: Int = 0, start_error: Int = 0, last: Size? = none }
+// One way to line up the entries so far. `covered` is the planned time of the slots that it
+// matches, and `last` is the position of its latest `Pair`.
+type Reading {
+  matches: Int = 0,
+  length_error: Int = 0,
+  covered: Int = 0,
+  start_error: Int = 0,
+  last: Size? = none,
+}
 
 type Pair { slot: Size, entry: Size, previous: Size? }
 
 // Lengths count before starts, or lateness could pass a long segment off as a short one's overrun.
-fn Reading.rank(self) -> (Int, Int, Int) { (-@matches, @length_error, @start_error) }
+// So does the time covered, or a very late show could be read as skipping to its next hour.
+fn Reading.rank(self) -> (Int, Int, Int, Int) {
+  (-@matches, @length_error, -@covered, @start_error)
+}
 
 fn beats(reading: Reading, rival: Reading?) -> Bool {
   if rival is some(other) { reading.rank() < other.rank() } else { true }
@@ -37,7 +47,9 @@ fn match_in_order(slots: [Slot], entries: [Entry]) -> List<Size?> {
   var best = List.filled(slots.size + 1, some(Reading {})), pairs = List<Pair>()
   var behind = 0, furthest_behind = 0
   for entry_at, entry in entries {
-    var next = leaving_out(entry, slots, best)
+    is_in_show =
+      is_in_planned_hours(entry, slots) or is_owed(entry_at, slots, entries, furthest_behind)
+    var next = if is_in_show { copy best } else { ending_show(entry, slots, best) }
     for at, slot in slots {
       if next[at] is some(without_slot) and beats(without_slot, next[at + 1]) {
         next[at + 1] = without_slot
@@ -48,6 +60,7 @@ fn match_in_order(slots: [Slot], entries: [Entry]) -> List<Size?> {
       paired = Reading {
         matches: before.matches + 1,
         length_error: before.length_error + (entry.length - slot.length).abs(),
+        covered: before.covered + slot.length,
         start_error: before.start_error + (entry.start - slot.start).abs(),
         last: pairs.size,
       }
@@ -60,7 +73,7 @@ fn match_in_order(slots: [Slot], entries: [Entry]) -> List<Size?> {
 
     if slot_reached(best, next) is some(at) {
       behind = max(drift.late_end(slots[at], entry), 0)
-    } else if is_in_planned_hours(entry, slots) {
+    } else if is_in_show {
       behind += entry.length
     }
 
@@ -68,7 +81,12 @@ fn match_in_order(slots: [Slot], entries: [Entry]) -> List<Size?> {
     best = next
   }
 
-  var aired_as = List<Size?>.filled(slots.size, none), link = winner(best).last
+  pairing(winner(best), pairs, slots.size)
+}
+
+// Returns, for each slot, the position of its entry in this reading.
+fn pairing(reading: Reading, pairs: [Pair], slot_count: Size) -> List<Size?> {
+  var aired_as = List<Size?>.filled(slot_count, none), link = reading.last
   while link is some(at) {
     aired_as[pairs[at].slot] = pairs[at].entry
     link = pairs[at].previous
@@ -88,17 +106,31 @@ fn slot_reached(before: [Reading?], after: [Reading?]) -> Int? {
   try after.find_where(reading => reading is some(found) and found.matches > matches) - 1
 }
 
-// Returns the readings in which `entry` matches nothing. If it starts outside the planned hours,
-// it's then another show's, and nothing may be matched across it.
-fn leaving_out(entry: Entry, slots: [Slot], best: [Reading?]) -> List<Reading?> {
-  if is_in_planned_hours(entry, slots) { return copy best }
+// Whether an entry could be a late segment, of a name that has so far aired less often than
+// planned.
+fn is_owed(at: Size, slots: [Slot], entries: [Entry], held_up: Int) -> Bool {
+  entry = entries[at]
+  if not slots.any(slot => slot.start < entry.start and could_be(entry, slot, held_up)) {
+    return false
+  }
+
+  due = slots.count(
+    slot => slot.start < entry.start and is_namesake(entry, slot) and is_logged(slot, entries)
+  )
+  aired =
+    entries[..at].count(other => other.end() > slots[0].start and other.name.key == entry.name.key)
+  aired < due
+}
+
+// Returns the readings in which `entry` is another show's, so that nothing is matched across it.
+fn ending_show(entry: Entry, slots: [Slot], best: [Reading?]) -> List<Reading?> {
   earlier = slots.count(slot => slot.start < entry.start)
   var readings = List<Reading?>.filled(best.size, none)
   readings[earlier] = best[earlier]
   readings
 }
 
-fn could_be(entry: Entry, slot: Slot, held_up: Int = 0) -> Bool {
+fn could_be(entry: Entry, slot: Slot, held_up: Int) -> Bool {
   -reach < entry.start - slot.start < reach + held_up and is_namesake(entry, slot)
 }
 
@@ -115,24 +147,50 @@ fn is_in_planned_hours(entry: Entry, slots: [Slot]) -> Bool {
   slots.any(slot => slot.start / times.hour == entry.start / times.hour)
 }
 
+// The slot that a leftover entry may have moved from, and how late the show was around the entry.
+type Move { slot: Size, held_up: Int }
+
 // Matches a segment that aired out of order, where that takes no guessing: its hour has just one
 // slot and one entry of that name left over.
 fn match_moved(slots: [Slot], entries: [Entry], edit aired_as: [Size?]) {
-  matched = Set.of(aired_as.filter_map(at => at))
-  var spare_entries = Map<(Int, Text), List<Size>>(), spare_slots = Map<(Int, Text), List<Size>>()
-  for at, entry in entries {
-    if matched.has(at) { continue }
-    spare_entries.get_or_insert((entry.start / times.hour, entry.name.key), []).push(at)
+  moves = List.filled_by(entries.size, at => find_move(at, slots, entries, aired_as))
+  for at, found in moves {
+    move = found else continue
+    if moves.count(rival => rival?.slot == move.slot) > 1 { continue }
+    if could_be(entries[at], slots[move.slot], move.held_up) { aired_as[move.slot] = at }
+  }
+}
+
+// In a late show, the clock may already be in the next hour, whose namesake could be shorter. So
+// an entry's hour is that of the segments on each side of it.
+fn find_move(at: Size, slots: [Slot], entries: [Entry], aired_as: [Size?]) -> Move? {
+  if aired_as.has(at) { return none }
+  entry = entries[at]
+  var hours = [entry.start / times.hour; 2], held_up = 0
+  if aired_as.find_last_where(found => found is some(other) and other < at) is some(before)
+      and aired_as.find_where(found => found is some(other) and other > at) is some(after)
+      and aired_as[after] is some(next)
+      and slots[after].start / times.hour <= slots[before].start / times.hour + 1 {
+    hours = [slots[before].start / times.hour, slots[after].start / times.hour]
+    held_up = max(drift.late_start(slots[after], entries[next]), 0)
   }
 
+  spares = hours.filter_map(hour => only_spare_namesake(entry, hour, slots, aired_as))
+  slot = try spares.min_by(spare => {
+    ((entry.length - slots[spare].length).abs(), (entry.start - held_up - slots[spare].start).abs())
+  })
+
+  Move { slot, held_up }
+}
+
+fn only_spare_namesake(entry: Entry, hour: Int, slots: [Slot], aired_as: [Size?]) -> Size? {
+  var found: Size? = none
   for at, slot in slots {
-    if aired_as[at] is not none { continue }
-    spare_slots.get_or_insert((slot.start / times.hour, slot.segment.name.key), []).push(at)
+    if aired_as[at] is none and slot.start / times.hour == hour and is_namesake(entry, slot) {
+      if found is not none { return none }
+      found = at
+    }
   }
 
-  for key, candidates in spare_slots {
-    [slot] = candidates else continue
-    some([entry]) = spare_entries.get(key) else continue
-    if could_be(entries[entry], slots[slot]) { aired_as[slot] = entry }
-  }
+  found
 }

@@ -29,6 +29,11 @@ test "a late segment isn't taken for the shorter one that was due by then" {
   expect matches([6], six, [("News", 1320), ("Music", 900), ("Calls", 1200)]) == "0 1 - - 2 - -"
 }
 
+test "an entry halfway between two lengths is the longer segment, however late it starts" {
+  expect matches([6], six, [("News", each(300, 1320)), ("Music", 690), ("Calls", 1200)])
+    == "0 1 - - 2 - -"
+}
+
 test "the end of an hour that spills over still belongs to it" {
   late = [("News", 600)] + clock[1..]
   expect matches([6], six, late) == "0 1 2 3 4 5 6"
@@ -90,6 +95,65 @@ test "an hour that's missing from a log isn't time lost" {
   expect match_entries(slots, entries) == [some(0), 1, none, none, 3, 4]
 }
 
+test "a moved segment that spills past the hour isn't taken for the next hour's" {
+  slots = hour_of(6, [("News", 3000), ("Traffic", 300), ("Ads", 150), ("Sports", 150)]).slots
+    + hour_of(7, [("News", 300), ("Traffic", 60), ("Music", 3240)]).slots
+  aired = [
+    ("News", 3400),
+    ("Ads", 150),
+    ("Sports", 150),
+    ("Traffic", 300),
+    ("News", 300),
+    ("Music", 3240),
+  ]
+  expect match_entries(slots, back_to_back(six, aired)) == [some(0), 3, 1, 2, 4, none, 5]
+}
+
+test "nor is it when the show is so late that it starts nearer to the next hour's" {
+  planned = [("News", 3120), ("Traffic", 240), ("Ads", 120), ("Sports", 120)]
+  slots = hour_of(6, planned).slots + hour_of(7, planned).slots
+  aired = [("News", 5520), ("Ads", 120), ("Sports", 120), ("Traffic", 240), ("News", 3120)]
+  expect match_entries(slots, back_to_back(six, aired)) == [some(0), 3, 1, 2, 4, none, none, none]
+}
+
+test "a moved segment doesn't end a show that has run past its last hour" {
+  planned = [("News", 2880), ("Music", 420), ("Ads", 60), ("Traffic", 120), ("Music", 120)]
+  aired = [("News", 3600), ("Traffic", 120), ("Music", 420), ("Ads", 60), ("Music", 120)]
+  expect match_entries(hour_of(6, planned).slots, back_to_back(six, aired)) == [some(0), 2, 3, 1, 4]
+}
+
+test "the next show's opener isn't a dropped segment that was moved" {
+  aired = clock[..4] + [("Calls", 1620), ("Ads", 180), ("Music", 1200)]
+  expect matches([6], six, aired) == "0 1 2 3 4 - 5"
+}
+
+test "the show ends at an entry whose name has already aired as often as was planned" {
+  aired = clock[..5] + [("Music", 600), ("Calls", 600), ("Ads", 180)]
+  expect matches([6], six, aired) == "0 1 2 3 4 5 -"
+  expect matches([6, 7], seven, aired) == "- - - - - - - 0 1 2 3 4 5 -"
+}
+
+test "a move isn't guessed at" {
+  planned = [
+    ("Ads", 60),
+    ("News", 60),
+    ("Ads", 60),
+    ("Traffic", 60),
+    ("Sports", 60),
+    ("Calls", 60),
+    ("Music", 3240),
+  ]
+  slots = hour_of(6, planned).slots
+  two_slots = planned[3..6] + [("Ads", 60)]
+  expect match_entries(slots, back_to_back(six, two_slots))
+    == [none, none, none, some(0), 1, 2, none]
+  two_entries = planned[3..6] + [("News", 60), ("News", 60)]
+  expect match_entries(slots, back_to_back(six, two_entries))
+    == [none, none, none, some(0), 1, 2, none]
+  too_far = planned[3..] + [("News", 60)]
+  expect match_entries(slots, back_to_back(six, too_far)) == [none, none, none, some(0), 1, 2, 3]
+}
+
 type Title = music | ads | calls
 type Minutes = Int where 1 <= it <= 9
 
@@ -99,8 +163,8 @@ fn parts(drawn: [(Title, Minutes)]) -> List<(Str, Int)> {
 
 // Tries every way to pair the two lists off in order, and returns the best one's totals. `lost` has
 // the most time that the show may have lost before each entry.
-fn best_by_brute_force(slots: [Slot], entries: [Entry], lost: [Int]) -> (Int, Int, Int) {
-  if slots.is_empty() or entries.is_empty() { return (0, 0, 0) }
+fn best_by_brute_force(slots: [Slot], entries: [Entry], lost: [Int]) -> (Int, Int, Int, Int) {
+  if slots.is_empty() or entries.is_empty() { return (0, 0, 0, 0) }
   var best = min(
     best_by_brute_force(slots[1..], entries, lost),
     best_by_brute_force(slots, entries[1..], lost[1..]),
@@ -108,8 +172,9 @@ fn best_by_brute_force(slots: [Slot], entries: [Entry], lost: [Int]) -> (Int, In
   late = entries[0].start - slots[0].start
   apart = late.abs()
   if slots[0].segment.name.text == entries[0].name.text and -1800 < late < 1800 + lost[0] {
-    (count, lengths, starts) = best_by_brute_force(slots[1..], entries[1..], lost[1..])
-    paired = (count - 1, lengths + (entries[0].length - slots[0].length).abs(), starts + apart)
+    (count, lengths, covered, starts) = best_by_brute_force(slots[1..], entries[1..], lost[1..])
+    misfit = (entries[0].length - slots[0].length).abs()
+    paired = (count - 1, lengths + misfit, covered - slots[0].length, starts + apart)
     best = min(best, paired)
   }
 
@@ -141,15 +206,16 @@ test "the reading in order is the best that there is" (
   rest = 3600 - parts(planned).sum(part => part.1)
   slots = hour_of(6, parts(planned) + [("music", rest)]).slots
   entries = back_to_back(six, parts(aired))
-  var count = 0, lengths = 0, starts = 0
+  var count = 0, lengths = 0, covered = 0, starts = 0
   for at, found in match_in_order(slots, entries) {
     entry = entries[found else continue]
     count -= 1
     lengths += (entry.length - slots[at].length).abs()
+    covered -= slots[at].length
     starts += (entry.start - slots[at].start).abs()
   }
 
-  expect (count, lengths, starts)
+  expect (count, lengths, covered, starts)
     == best_by_brute_force(slots, entries, lost_by_brute_force(slots, entries))
 }
 

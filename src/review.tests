@@ -62,15 +62,13 @@ test "whatever is dropped, an inherited delay is never an overrun" (
   }
 }
 
-// What a morning's entries were taken for: each one's planned start, if it has one, and overrun.
-fn verdicts(hours: [Hour], entries: [Entry]) -> List<(Int?, Int)> {
+// What the reviews make of one morning's entries, in the order that they aired.
+fn reviewed(hours: [Hour], entries: [Entry]) -> List<Item> {
   items = review_show(hours, [morning(4, copy entries)], 15).flat_map(review => {
     review.rings.flat_map(ring => ring.items.filter(item => item.belongs_to(review.hour)))
   })
 
-  items
-    .sorted_by(item => item.entry.start)
-    .map(item => (item.slot.map(slot => Int(slot.start)), item.overrun))
+  items.sorted_by(item => item.entry.start)
 }
 
 type Extra = Int where 0 <= it <= 420
@@ -102,5 +100,69 @@ test "as lateness builds up, each segment is blamed for just what it added" (sho
     hours.push(hour)
   }
 
-  expect verdicts(hours, entries) == expected
+  expect reviewed(hours, entries)
+      .map(item => (item.slot.map(slot => Int(slot.start)), item.overrun))
+    == expected
+}
+
+type Place = Int where 0 <= it < 5
+type ShortMinutes = Int where 1 <= it <= 5
+
+// An hour's last five segments, of which one moves. Where names repeat, nothing is dropped, since a
+// log can't tell a move from a namesake's drop.
+type Shuffle { parts: [(ShortMinutes, Bool); 5], from: Place, to: Place, has_repeats: Bool }
+
+fn Shuffle.name(self, at: Int) -> Str {
+  if @has_repeats and at != @from { return ["Music", "Ads"][at % 2] }
+  ["Traffic", "Sports", "Calls", "Papers", "Weather"][at]
+}
+
+// Only the first bulletin runs long. The hours share their names, but not their lengths.
+test "a segment that airs out of order is found, and isn't blamed for a delay" (
+  show: [Shuffle; 3],
+  delay: Delay,
+  says_bye: Bool,
+) {
+  var hours = List<Hour>(), entries = List<Entry>(), expected = List<(Int, Int)>(), now = six
+  for number, shuffle in show {
+    var parts = List.filled_by(5, at => (shuffle.name(at), shuffle.parts[at].0 * 60))
+    var order: List<Int> = [1, 2, 3, 4, 5]
+    moved = order.remove(shuffle.from)
+    order.insert(shuffle.to, moved)
+    order.retain(at => shuffle.has_repeats or shuffle.parts[at - 1].1)
+    if number == 2 and says_bye {
+      parts.push(("Bye", 60))
+      order.push(6)
+    }
+
+    hour = hour_of(6 + number, [("News", 3600 - parts.sum(part => part.1))] + parts)
+    now = max(now, hour.start() - 299)  // Drops can add 25 minutes, and 30 early is out of reach.
+    for at in [0] + order {
+      slot = hour.slots[at]
+      added = if entries.is_empty() { Int(delay) } else { 0 }
+      entries.push(Entry { name: slot.segment.name, start: now, length: slot.length + added })
+      expected.push((6 + number, Int(slot.length)))
+      now += slot.length + added
+    }
+
+    hours.push(hour)
+  }
+
+  items = reviewed(hours, entries)
+  blamed = items.filter(item => item.overrun != 0)
+  expect blamed.map(item => (Int(item.entry.start), item.overrun)) == [(six, Int(delay))]
+
+  // If nothing starts in or after the last hour, the log doesn't count for that hour.
+  last = entries[entries.size - 1]
+  if last.start < 8 * 3600 { return }
+
+  // Two namesakes of one hour and one length can't be told apart.
+  found = items.filter_map(item => item.slot.map(slot => (slot.start / 3600, Int(slot.length))))
+
+  // After the planned hours, a last entry that's out of order may be left to the next show.
+  if not says_bye and show[2].from != show[2].to and last.start >= 9 * 3600 {
+    expect found == expected or found == expected[..expected.size - 1]
+  } else {
+    expect found == expected
+  }
 }
