@@ -15,9 +15,22 @@ const reach = 30 * 60
 // `slots` are those of every planned hour, and both lists are in order of time. Returns, for each
 // slot, the position of the entry that it aired as.
 pub fn match_entries(slots: [Slot], entries: [Entry]) -> List<Size?> {
+  claim is_matching(slots, entries, result)
+
   var aired_as = match_in_order(slots, entries)
   match_moved(slots, entries, edit aired_as)
   aired_as
+}
+
+// Each entry stands for at most one slot, and only for one of its own name.
+pub spec fn is_matching(slots: [Slot], entries: [Entry], aired_as: [Size?]) -> Bool {
+  aired_as.size == slots.size and every i, found in aired_as {
+    if found is some(at) {
+      at < entries.size
+        and entries[at].name.key == slots[i].segment.name.key
+        and every j, other in aired_as { j == i or other != found }
+    }
+  }
 }
 
 // One way to line up the entries so far. `covered` is the planned time of the slots that it
@@ -32,6 +45,26 @@ type Reading {
 
 type Pair { slot: Size, entry: Size, previous: Size? }
 
+// Each pair joins two namesakes, and links back only to pairs of earlier entries.
+spec fn are_linked(pairs: [Pair], slots: [Slot], entries: [Entry]) -> Bool {
+  every pair in pairs {
+    pair.slot < slots.size
+      and pair.entry < entries.size
+      and entries[pair.entry].name.key == slots[pair.slot].segment.name.key
+      and ends_before(pair.previous, pairs, pair.entry)
+  }
+}
+
+spec fn ends_before(link: Size?, pairs: [Pair], entry: Int) -> Bool {
+  if link is some(at) { at < pairs.size and pairs[at].entry < entry } else { true }
+}
+
+spec fn all_end_before(readings: [Reading?], pairs: [Pair], entry: Int) -> Bool {
+  every found in readings {
+    if found is some(reading) { ends_before(reading.last, pairs, entry) }
+  }
+}
+
 // Lengths count before starts, or lateness could pass a long segment off as a short one's overrun.
 // So does the time covered, or a very late show could be read as skipping to its next hour.
 fn Reading.rank(self) -> (Int, Int, Int, Int) {
@@ -43,14 +76,21 @@ fn beats(reading: Reading, rival: Reading?) -> Bool {
 }
 
 fn match_in_order(slots: [Slot], entries: [Entry]) -> List<Size?> {
+  claim is_matching(slots, entries, result)
+
   // `best[n]` is the best reading of the entries so far that uses only the first n slots.
   var best = List.filled(slots.size + 1, some(Reading {})), pairs = List<Pair>()
   var behind = 0, furthest_behind = 0
   for entry_at, entry in entries {
+    invariant are_linked(pairs, slots, entries) and all_end_before(best, pairs, entry_at)
+
     is_in_show =
       is_in_planned_hours(entry, slots) or is_owed(entry_at, slots, entries, furthest_behind)
     var next = if is_in_show { copy best } else { ending_show(entry, slots, best) }
     for at, slot in slots {
+      invariant are_linked(pairs, slots, entries) and all_end_before(best, pairs, entry_at)
+      invariant all_end_before(next, pairs, entry_at + 1)
+
       if next[at] is some(without_slot) and beats(without_slot, next[at + 1]) {
         next[at + 1] = without_slot
       }
@@ -81,13 +121,13 @@ fn match_in_order(slots: [Slot], entries: [Entry]) -> List<Size?> {
     best = next
   }
 
-  pairing(winner(best), pairs, slots.size)
-}
-
-// Returns, for each slot, the position of its entry in this reading.
-fn pairing(reading: Reading, pairs: [Pair], slot_count: Size) -> List<Size?> {
-  var aired_as = List<Size?>.filled(slot_count, none), link = reading.last
+  var aired_as = List<Size?>.filled(slots.size, none), link = winner(best).last
   while link is some(at) {
+    invariant is_matching(slots, entries, aired_as)
+    invariant every found in aired_as {
+      if found is some(later) { ends_before(link, pairs, later) }
+    }
+
     aired_as[pairs[at].slot] = pairs[at].entry
     link = pairs[at].previous
   }
@@ -153,8 +193,14 @@ type Move { slot: Size, held_up: Int }
 // Matches a segment that aired out of order, where that takes no guessing: its hour has just one
 // slot and one entry of that name left over.
 fn match_moved(slots: [Slot], entries: [Entry], edit aired_as: [Size?]) {
+  proved require is_matching(slots, entries, aired_as)
+  claim is_matching(slots, entries, aired_as)
+
   moves = List.filled_by(entries.size, at => find_move(at, slots, entries, aired_as))
   for at, found in moves {
+    invariant is_matching(slots, entries, aired_as)
+    invariant every later in at..moves.size { moves[later] is none or not aired_as.has(later) }
+
     move = found else continue
     if moves.count(rival => rival?.slot == move.slot) > 1 { continue }
     if could_be(entries[at], slots[move.slot], move.held_up) { aired_as[move.slot] = at }
@@ -164,6 +210,8 @@ fn match_moved(slots: [Slot], entries: [Entry], edit aired_as: [Size?]) {
 // In a late show, the clock may already be in the next hour, whose namesake could be shorter. So
 // an entry's hour is that of the segments on each side of it.
 fn find_move(at: Size, slots: [Slot], entries: [Entry], aired_as: [Size?]) -> Move? {
+  claim result is none or not aired_as.has(at)
+
   if aired_as.has(at) { return none }
   entry = entries[at]
   var hours = [entry.start / times.hour; 2], held_up = 0
