@@ -19,7 +19,7 @@ pub fn overrun(slot: Slot, entry: Entry, tolerance: Seconds) -> Int {
   if extra > tolerance { extra } else { 0 }
 }
 
-spec fn ran_long(slot: Slot, entry: Entry, tolerance: Int) -> Bool {
+pub spec fn ran_long(slot: Slot, entry: Entry, tolerance: Int) -> Bool {
   entry.length > slot.length + tolerance
 }
 
@@ -33,9 +33,7 @@ pub data Habit { mornings: Int, typical: Int }
 
 // `airings` has an entry for each morning that the segment aired.
 pub fn habit(slot: Slot, airings: [Entry], tolerance: Seconds) -> Habit? {
-  spec long_mornings = airings.count(entry => ran_long(slot, entry, tolerance))
-  claim (result is not none) == (long_mornings >= 2 and 2 * long_mornings > airings.size)
-  claim if result is some(found) { found.mornings == long_mornings }
+  claim is_habit_of(result, slot, airings, tolerance)
 
   // The figure that's called out is one by which the segment itself really ran long.
   claim if result is some(found) {
@@ -43,15 +41,20 @@ pub fn habit(slot: Slot, airings: [Entry], tolerance: Seconds) -> Habit? {
       and any entry in airings { entry.length == slot.length + found.typical }
   }
 
-  // It's their median, and the mornings that kept to time have no say in it.
-  spec long_airings = airings.filter(entry => ran_long(slot, entry, tolerance))
-  claim if result is some(found) {
-    is_median(found.typical, long_airings.map(entry => entry.length - slot.length))
-  }
-
   long = airings.filter(entry => overrun(slot, entry, tolerance) > 0)
   if long.size < 2 or long.size * 2 <= airings.size { return none }
   Habit { mornings: long.size, typical: median(long.map(entry => overrun(slot, entry, tolerance))) }
+}
+
+// There's a habit exactly when most airings ran long, and at least two. Its figure is the median of
+// just those.
+pub spec fn is_habit_of(verdict: Habit?, slot: Slot, airings: [Entry], tolerance: Int) -> Bool {
+  long = airings.filter(entry => ran_long(slot, entry, tolerance))
+  is_habitual = long.size >= 2 and 2 * long.size > airings.size
+  found = verdict else return not is_habitual
+  is_habitual
+    and found.mornings == long.size
+    and is_median(found.typical, long.map(entry => entry.length - slot.length))
 }
 
 // Of two in the middle it takes the lower, so that one bad morning out of two doesn't set it.

@@ -7,7 +7,12 @@ import ./schedule { Hour, Slot }
 import ./times { Seconds }
 
 // `rings` has just the mornings whose logs cover this hour, from earliest to latest.
-pub data Review { hour: Hour, segments: List<History>, rings: List<Ring> }
+// Only this module can make or change one, so whatever is shown keeps `review_show`'s claims.
+pub type Review {
+  pub readonly hour: Hour,
+  pub readonly segments: List<History>,
+  pub readonly rings: List<Ring>,
+}
 
 // A planned segment, with an entry for each morning that it aired.
 pub data History { slot: Slot, airings: List<Entry>, habit: Habit? }
@@ -26,6 +31,15 @@ pub fn Item.belongs_to(self, hour: Hour) -> Bool {
 
 // The median lateness of a segment's start and of its end, if it ever aired.
 pub fn History.usual_lateness(self) -> (Int, Int)? {
+  claim (result is none) == @airings.is_empty()
+  claim if result is some((usual_start, usual_end)) {
+    drift.is_median(usual_start, @airings.map(entry => entry.start - @slot.start))
+      and drift.is_median(
+        usual_end,
+        @airings.map(entry => entry.start + entry.length - @slot.start - @slot.length),
+      )
+  }
+
   if @airings.is_empty() { return none }
   at_start = drift.median(@airings.map(entry => drift.late_start(@slot, entry)))
   at_end = drift.median(@airings.map(entry => drift.late_end(@slot, entry)))
@@ -34,15 +48,156 @@ pub fn History.usual_lateness(self) -> (Int, Int)? {
 
 // `hours` and `mornings` are in order of time.
 pub fn review_show(hours: [Hour], mornings: [Morning], tolerance: Seconds) -> List<Review> {
+  claim result.map(review => review.hour) == hours
+  claim every review in result { has_own_histories(review, tolerance) }
+
+  // Every entry that was matched to a segment counts for it.
+  spec planned = hours.flat_map(hour => copy hour.slots)
+  spec matched = mornings.map(morning => match_morning(planned, morning, tolerance))
+  claim every review in result {
+    every segment in review.segments { segment.airings == entries_in(segment.slot, matched) }
+  }
+
+  // A ring shows only what its own morning logged, and blames each entry for just what it added.
+  claim every review in result {
+    every ring in review.rings {
+      is_fair(ring, tolerance) and any morning in mornings { is_from(ring, morning) }
+    }
+  }
+
+  // However the logs were matched, nobody is called out for more mornings than they ran long on.
+  claim every review in result {
+    every segment in review.segments {
+      if segment.habit is some(habit) {
+        2
+          <= habit.mornings
+          <= mornings.count(morning => has_long_namesake(morning, segment.slot, tolerance))
+      }
+    }
+  }
+
   slots = hours.flat_map(hour => copy hour.slots)
   whole_mornings = mornings.map(morning => match_morning(slots, morning, tolerance))
-  hours.map(hour => {
-    rings = whole_mornings.filter_map(morning => part_in(hour, morning))
-    Review { hour, segments: hour.slots.map(slot => history(slot, rings, tolerance)), rings }
-  })
+  prove every at, ring in whole_mornings {
+    is_fair(ring, tolerance) and is_from(ring, mornings[at])
+  }
+
+  prove every slot: Slot {
+    long_airings(slot, whole_mornings, tolerance)
+      <= mornings.count(morning => has_long_namesake(morning, slot, tolerance))
+  } by {
+    long_airings_were_logged(slot, whole_mornings, mornings, tolerance)
+  }
+
+  hours.map(hour => review_hour(hour, whole_mornings, tolerance))
+}
+
+spec fn has_long_namesake(morning: Morning, slot: Slot, tolerance: Int) -> Bool {
+  any entry in morning.entries {
+    entry.name.key == slot.segment.name.key and drift.ran_long(slot, entry, tolerance)
+  }
+}
+
+spec fn entry_in(slot: Slot, ring: Ring) -> Entry? {
+  ring.items.first_where(item => item.slot == slot)?.entry
+}
+
+spec fn entries_in(slot: Slot, rings: [Ring]) -> [Entry] {
+  rings.filter_map(ring => entry_in(slot, ring))
+}
+
+spec fn long_airings(slot: Slot, rings: [Ring], tolerance: Int) -> Int {
+  entries_in(slot, rings).count(entry => drift.ran_long(slot, entry, tolerance))
+}
+
+proof fn long_airings_were_logged(slot: Slot, rings: [Ring], mornings: [Morning], tolerance: Int) {
+  require rings.size == mornings.size
+  require every at, ring in rings { is_fair(ring, tolerance) and is_from(ring, mornings[at]) }
+  claim long_airings(slot, rings, tolerance)
+    <= mornings.count(morning => has_long_namesake(morning, slot, tolerance))
+
+  if rings.size > 0 {
+    long_airings_were_logged(slot, rings[..rings.size - 1], mornings[..rings.size - 1], tolerance)
+  }
+}
+
+spec fn is_from(ring: Ring, morning: Morning) -> Bool {
+  ring.date == morning.date and every item in ring.items { morning.entries.has(item.entry) }
+}
+
+// Each item's slot has its name, and its overrun comes from their two lengths alone.
+spec fn is_fair(ring: Ring, tolerance: Int) -> Bool {
+  every item in ring.items {
+    if item.slot is some(slot) {
+      item.entry.name.key == slot.segment.name.key
+        and item.overrun
+          == if drift.ran_long(slot, item.entry, tolerance) {
+            item.entry.length - slot.length
+          } else {
+            0
+          }
+    } else {
+      item.overrun == 0
+    }
+  }
+}
+
+// Each slot has a history, whose airings are what the rings show in it, and whose habit is theirs.
+spec fn has_own_histories(review: Review, tolerance: Seconds) -> Bool {
+  review.segments.map(segment => segment.slot) == review.hour.slots
+    and every segment in review.segments {
+      segment.airings == entries_in(segment.slot, review.rings)
+        and drift.is_habit_of(segment.habit, segment.slot, segment.airings, tolerance)
+    }
+}
+
+fn review_hour(hour: Hour, whole_mornings: [Ring], tolerance: Seconds) -> Review {
+  claim result.hour == hour and has_own_histories(result, tolerance)
+  claim every ring in result.rings {
+    any whole in whole_mornings { is_part_of(ring, whole) }
+  }
+
+  // No airing is lost by cutting the mornings into hours, however late it was.
+  claim every segment in result.segments {
+    segment.airings == entries_in(segment.slot, whole_mornings)
+  }
+
+  rings = whole_mornings.filter_map(morning => part_in(hour, morning))
+  prove every slot in hour.slots {
+    entries_in(slot, rings) == entries_in(slot, whole_mornings)
+  } by {
+    parts_keep_airings(hour, slot, whole_mornings)
+  }
+
+  Review { hour, segments: hour.slots.map(slot => history(slot, rings, tolerance)), rings }
+}
+
+proof fn parts_keep_airings(hour: Hour, slot: Slot, mornings: [Ring]) {
+  require hour.slots.has(slot), every morning in mornings { part_in(hour, morning) returns _ }
+  claim entries_in(slot, mornings.filter_map(morning => part_in(hour, morning)))
+    == entries_in(slot, mornings)
+
+  if mornings.size > 0 {
+    parts_keep_airings(hour, slot, mornings[..mornings.size - 1])
+  }
+}
+
+spec fn is_part_of(ring: Ring, whole: Ring) -> Bool {
+  ring.date == whole.date and every item in ring.items { whole.items.has(item) }
 }
 
 fn match_morning(slots: [Slot], morning: Morning, tolerance: Seconds) -> Ring {
+  claim result.date == morning.date and result.items.map(item => item.entry) == morning.entries
+  claim is_fair(result, tolerance)
+
+  // An item has the slot that the matching gave its entry, and no other.
+  spec aired_as = matching.match_entries(slots, morning.entries)
+  claim every at, found in aired_as {
+    if found is some(entry) { result.items[entry].slot == slots[at] }
+  }
+
+  claim every entry, item in result.items { item.slot is none or aired_as.has(entry) }
+
   var items = morning.entries.map(entry => Item { entry, slot: none, overrun: 0 })
   for at, found in matching.match_entries(slots, morning.entries) {
     edit item = items[found else continue]
@@ -54,6 +209,11 @@ fn match_morning(slots: [Slot], morning: Morning, tolerance: Seconds) -> Ring {
 }
 
 fn part_in(hour: Hour, morning: Ring) -> Ring? {
+  claim if result is some(ring) { is_part_of(ring, morning) }
+  claim every slot in hour.slots {
+    entry_in(slot, morning) == if result is some(ring) { entry_in(slot, ring) } else { none }
+  }
+
   if not morning.items.any(item => item.belongs_to(hour)) { return none }
   items = morning.items.filter(item => {
     item.belongs_to(hour) or (item.entry.start < hour.end() and item.entry.end() > hour.start())
@@ -62,13 +222,18 @@ fn part_in(hour: Hour, morning: Ring) -> Ring? {
   Ring { date: morning.date, items }
 }
 
-// Returns what aired in this slot, or none if it was dropped.
+// Returns what aired in this slot, or none if it was dropped. Starts are compared first for speed.
 pub fn Ring.airing(self, slot: Slot) -> Entry? {
-  item = try @items.first_where(item => item.slot is some(own) and own.start == slot.start)
+  item = try @items.first_where(
+    item => item.slot is some(own) and own.start == slot.start and own == slot
+  )
   item.entry
 }
 
 fn history(slot: Slot, rings: [Ring], tolerance: Seconds) -> History {
+  claim result.slot == slot and result.airings == entries_in(slot, rings)
+  claim drift.is_habit_of(result.habit, slot, result.airings, tolerance)
+
   airings = rings.filter_map(ring => ring.airing(slot))
   History { slot, airings, habit: drift.habit(slot, airings, tolerance) }
 }

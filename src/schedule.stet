@@ -15,6 +15,7 @@ pub type Hour { pub readonly number: HourNumber, pub readonly slots: List<Slot> 
   claim every i, slot in @slots {
     slot.start == @number * 3600 + @slots[..i].sum(earlier => earlier.length)
   }
+  claim every slot in @slots { @number * 3600 <= slot.start < (@number + 1) * 3600 }
   // A fixed segment never moves.
   claim every slot in @slots {
     if slot.segment.timing.fixed_start is some(start) { slot.start == @number * 3600 + start }
