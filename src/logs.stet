@@ -36,8 +36,22 @@ fn Logbook.add_row(edit self, row: Row) {
   @by_date.get_or_insert(date, []).push(Entry { name, start, length })
 }
 
-// Returns the mornings from earliest to latest.
+// The mornings run from earliest to latest, with no date twice, and so do the entries of each.
+pub spec fn are_in_order(mornings: [Morning]) -> Bool {
+  (every i in 1..mornings.size { mornings[i - 1].date < mornings[i].date })
+    and every morning in mornings {
+      every i in 1..morning.entries.size {
+        morning.entries[i - 1].start <= morning.entries[i].start
+      }
+    }
+}
+
 pub fn Logbook.mornings(self) -> List<Morning> {
+  claim are_in_order(result) and result.size == @by_date.size
+  claim every morning in result {
+    @by_date.get(morning.date) is some(logged) and is_permutation(morning.entries, logged)
+  }
+
   @by_date
     .map((date, entries) => Morning { date, entries: entries.sorted_by(entry => entry.start) })
     .sorted_by(morning => morning.date)

@@ -37,6 +37,10 @@ fn load<T: Owned>(file: cli.File, parse: fn(Str) -> T fails sheet.BadLine) -> T 
 
 // Fails with a message for every impossible hour, so that all can be mended in one go.
 fn fit_hours(drafts: [plan.Draft]) -> List<Hour> {
+  claim if succeeds {
+    result.map(hour => hour.number) == drafts.map(draft => draft.number)
+  }
+
   var hours = List<Hour>(), problems = List<Text>()
   for draft in drafts {
     hours.push(Hour(draft)) catch problem { problems.push(schedule.explain(draft, problem)) }

@@ -14,6 +14,10 @@ pub data Draft { number: HourNumber, segments: List<Segment> }
 
 // Returns the hours from earliest to latest, each with its segments in the file's order.
 pub fn parse(text: Str) -> List<Draft> {
+  claim if succeeds {
+    every i in 1..result.size { result[i - 1].number < result[i].number }
+  }
+
   var hours = Map<HourNumber, List<Segment>>()
   for row in sheet.read_rows(text, ["hour", "segment", "kind", "start", "length", "min", "max"]) {
     number = parse_hour(row.get("hour")) else fail row.expected("hour", "from 0 to 23")

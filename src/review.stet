@@ -46,8 +46,11 @@ pub fn History.usual_lateness(self) -> (Int, Int)? {
   (at_start, at_end)
 }
 
-// `hours` and `mornings` are in order of time.
 pub fn review_show(hours: [Hour], mornings: [Morning], tolerance: Seconds) -> List<Review> {
+  // An hour that came twice would give a line two segments, and a date would make one morning a
+  // habit.
+  proved require every i in 1..hours.size { hours[i - 1].number < hours[i].number }
+  proved require logs.are_in_order(mornings)
   claim result.map(review => review.hour) == hours
   claim every review in result { has_own_histories(review, tolerance) }
 
