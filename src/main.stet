@@ -39,6 +39,13 @@ fn load<T: Owned>(file: cli.File, parse: fn(Str) -> T fails sheet.BadLine) -> T 
 fn fit_hours(drafts: [plan.Draft]) -> List<Hour> {
   claim if succeeds {
     result.map(hour => hour.number) == drafts.map(draft => draft.number)
+      and every at, hour in result { hour.slots.map(slot => slot.segment) == drafts[at].segments }
+  }
+
+  spec impossible = drafts.count(draft => Hour(draft) fails)
+  claim succeeds == (impossible == 0)
+  claim if fails Failure(failure) {
+    failure is :impossible_hours(messages) and messages.size == impossible
   }
 
   var hours = List<Hour>(), problems = List<Text>()
@@ -78,6 +85,9 @@ fn refuse_to_overwrite_input(options: Options) {
 }
 
 fn run(options: Options) {
+  // If any hour is impossible, nothing is written.
+  claim before io.save_or_print(_, _) { fit_hours returned _ }
+
   refuse_to_overwrite_input(options)
   hours = fit_hours(load(options.plan, text => plan.parse(text)))
   mornings = load_mornings(options.logs)
