@@ -23,6 +23,13 @@ test "names can't break the markup" {
   expect svg.contains("&lt;b&gt;R&amp;B") and svg.contains("Q&amp;A") and not svg.contains("<b>")
 }
 
+test "a face with a morning on it has that morning's date, and the drift" {
+  date = time.Date.of(2027, 1, 4) else panic("that's a date")
+  morning = Morning { date, entries: back_to_back(six + 120, [("Music", 3480)]) }
+  svg = render("", review.review_show([hour_of(6, [("Music", 3600)])], [morning], 15))
+  expect svg.contains(">Mon 4 Jan<") and svg.contains("class='late' d='M0,-322 ")
+}
+
 type Extra = Int where -100 <= it <= 100
 
 // Two hours of four quarters air on three mornings, and each quarter runs long or short.

@@ -133,6 +133,39 @@ test "the show ends at an entry whose name has already aired as often as was pla
   expect matches([6, 7], seven, aired) == "- - - - - - - 0 1 2 3 4 5 -"
 }
 
+test "it also ends at a namesake of a segment that was dropped long before" {
+  aired = [("Music", 1200)] + clock[2..5] + [("Music", 600), ("News", 300), ("Ads", 180)]
+  expect matches([6], six, aired) == "- 0 1 2 3 4 -"
+}
+
+test "nothing moves into a show that airs between two planned hours" {
+  aired = clock[..4] + [("Calls", 1620), ("Ads", 180), ("Music", 3600)] + clock
+  expect matches([6, 8], six, aired) == "0 1 2 3 4 - 5 7 8 9 10 11 12 13"
+}
+
+test "the show before neither delays this one nor airs its segments" {
+  expect matches([6], six - 3600, [("Overnight", 5400), ("News", 300)]) == "- - - - - - -"
+
+  slots = hour_of(6, [("News", 3300), ("Ads", 120), ("Sports", 120), ("Traffic", 60)]).slots
+  aired = [("Traffic", 60), ("News", 3600), ("Traffic", 60), ("Ads", 120), ("Sports", 120)]
+  expect match_entries(slots, back_to_back(six - 60, aired)) == [some(1), 3, 4, 2]
+}
+
+test "a segment that moved to between two hours is the one that's closer in length" {
+  first = hour_of(6, [("News", 3240), ("Traffic", 60), ("Ads", 150), ("Sports", 150)])
+  second = hour_of(7, [("News", 400), ("Calls", 400), ("Traffic", 300), ("Music", 2500)])
+  aired = [
+    ("News", 3300),
+    ("Ads", 150),
+    ("Sports", 150),
+    ("Traffic", 300),
+    ("News", 400),
+    ("Calls", 400),
+  ]
+  expect match_entries(first.slots + second.slots, back_to_back(six, aired))
+    == [some(0), none, 1, 2, 4, 5, 3, none]
+}
+
 test "a move isn't guessed at" {
   planned = [
     ("Ads", 60),
