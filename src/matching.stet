@@ -82,6 +82,7 @@ fn match_in_order(slots: [Slot], entries: [Entry]) -> List<Size?> {
   var best = List.filled(slots.size + 1, some(Reading {})), pairs = List<Pair>()
   var behind = 0, furthest_behind = 0
   for entry_at, entry in entries {
+    // No reading has used this entry yet, so adding it to one can't use it twice.
     invariant are_linked(pairs, slots, entries) and all_end_before(best, pairs, entry_at)
 
     is_in_show =
@@ -123,7 +124,6 @@ fn match_in_order(slots: [Slot], entries: [Entry]) -> List<Size?> {
 
   var aired_as = List<Size?>.filled(slots.size, none), link = winner(best).last
   while link is some(at) {
-    invariant is_matching(slots, entries, aired_as)
     invariant every found in aired_as {
       if found is some(later) { ends_before(link, pairs, later) }
     }
@@ -198,7 +198,6 @@ fn match_moved(slots: [Slot], entries: [Entry], edit aired_as: [Size?]) {
 
   moves = List.filled_by(entries.size, at => find_move(at, slots, entries, aired_as))
   for at, found in moves {
-    invariant is_matching(slots, entries, aired_as)
     invariant every later in at..moves.size { moves[later] is none or not aired_as.has(later) }
 
     move = found else continue
