@@ -1,4 +1,6 @@
 // Sets every morning beside the plan, an hour at a time. The report and the chart both show this.
+part proofs/review
+
 import time
 import ./drift { Habit }
 import ./logs { Entry, Morning }
@@ -109,21 +111,6 @@ spec fn entries_in(slot: Slot, rings: [Ring]) -> [Entry] {
   rings.filter_map(ring => entry_in(slot, ring))
 }
 
-spec fn long_airings(slot: Slot, rings: [Ring], tolerance: Int) -> Int {
-  entries_in(slot, rings).count(entry => drift.ran_long(slot, entry, tolerance))
-}
-
-proof fn long_airings_were_logged(slot: Slot, rings: [Ring], mornings: [Morning], tolerance: Int) {
-  require rings.size == mornings.size
-  require every at, ring in rings { is_fair(ring, tolerance) and is_from(ring, mornings[at]) }
-  claim long_airings(slot, rings, tolerance)
-    <= mornings.count(morning => has_long_namesake(morning, slot, tolerance))
-
-  if rings.size > 0 {
-    long_airings_were_logged(slot, rings[..rings.size - 1], mornings[..rings.size - 1], tolerance)
-  }
-}
-
 spec fn is_from(ring: Ring, morning: Morning) -> Bool {
   ring.date == morning.date and every item in ring.items { morning.entries.has(item.entry) }
 }
@@ -173,16 +160,6 @@ fn review_hour(hour: Hour, whole_mornings: [Ring], tolerance: Seconds) -> Review
   }
 
   Review { hour, segments: hour.slots.map(slot => history(slot, rings, tolerance)), rings }
-}
-
-proof fn parts_keep_airings(hour: Hour, slot: Slot, mornings: [Ring]) {
-  require hour.slots.has(slot), every morning in mornings { part_in(hour, morning) returns _ }
-  claim entries_in(slot, mornings.filter_map(morning => part_in(hour, morning)))
-    == entries_in(slot, mornings)
-
-  if mornings.size > 0 {
-    parts_keep_airings(hour, slot, mornings[..mornings.size - 1])
-  }
 }
 
 spec fn is_part_of(ring: Ring, whole: Ring) -> Bool {

@@ -1,0 +1,27 @@
+// Lemmas for the claims in review.stet.
+part of review
+
+spec fn long_airings(slot: Slot, rings: [Ring], tolerance: Int) -> Int {
+  entries_in(slot, rings).count(entry => drift.ran_long(slot, entry, tolerance))
+}
+
+proof fn long_airings_were_logged(slot: Slot, rings: [Ring], mornings: [Morning], tolerance: Int) {
+  require rings.size == mornings.size
+  require every at, ring in rings { is_fair(ring, tolerance) and is_from(ring, mornings[at]) }
+  claim long_airings(slot, rings, tolerance)
+    <= mornings.count(morning => has_long_namesake(morning, slot, tolerance))
+
+  if rings.size > 0 {
+    long_airings_were_logged(slot, rings[..rings.size - 1], mornings[..rings.size - 1], tolerance)
+  }
+}
+
+proof fn parts_keep_airings(hour: Hour, slot: Slot, mornings: [Ring]) {
+  require hour.slots.has(slot), every morning in mornings { part_in(hour, morning) returns _ }
+  claim entries_in(slot, mornings.filter_map(morning => part_in(hour, morning)))
+    == entries_in(slot, mornings)
+
+  if mornings.size > 0 {
+    parts_keep_airings(hour, slot, mornings[..mornings.size - 1])
+  }
+}
