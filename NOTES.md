@@ -9,6 +9,12 @@
   segments is dropped, it can't say which. The program picks the reading that's closest to the
   planned lengths, which gives the presenter the benefit of the doubt. Distinct names remove the
   guess.
+- **Was it moved, or was its namesake dropped?** A log can read both ways, and the program takes the
+  reading with the most segments in order. If that's the wrong one, a shorter namesake is blamed.
+  For one, a log that ends with the 06:50 "Traffic" moved to 07:01 is read as the 07:05 "Traffic".
+- **Where does the show end?** If a log runs on into the next show, and that opens with names that
+  this one dropped near its end, they're taken for this show's. Ending the log with the show, or
+  distinct names, removes the guess.
 
 ## Rules that must always hold
 1. The planned ring totals exactly 3,600 seconds, with no gap and no overlap.

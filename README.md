@@ -59,13 +59,27 @@ Proved, for every hour as it was read from the plan:
 - A fixed segment starts exactly where it was fixed.
 - No segment is shorter than its minimum or longer than its maximum.
 - An hour is only called impossible if no choice of lengths could meet those rules.
+- Each impossible hour gets a message, and then no chart or report is written.
 
-Proved, for the log entries that were matched to a segment:
-- An overrun depends on how long the segment ran, and never on when it started.
-- A segment has a habit exactly when it overran on more than half of those entries, and at least
-  two. The figure that's called out is one of its own overruns.
+Proved, for the logs as they were read, of the findings that the report and the chart are given:
+- A line of a log is matched to at most one segment, and only to one of its own name.
+- A line's overrun comes from its length and its matched segment's, and never from when it started.
+  An unmatched line has none.
+- A segment's airings are exactly the lines that were matched to it, at most one for each date.
+- A segment has a habit exactly when it overran on more than half of its airings, and at least two.
+  The figure that's called out is the median of its own overruns.
+- However the lines were matched, a segment is never called out for more mornings than had a line
+  of its name that was too long for it. So one bad morning is never a habit.
+- A segment's usual lateness is the median over its airings.
 
-Finding those entries is only tested: against a search of every pairing, and with generated delays
-and dropped segments. So are reading the files, sharing time fairly among flexible segments, the
-medians, the report, the drawing, and that a chart is saved whole or not at all. Arithmetic and
-indexes are checked at run time where they aren't proved.
+The proofs don't say that a line is matched at all, or to which of several segments of its name. A
+wrong choice could still show as an overrun, and NOTES.md says where a log leaves it open. That
+choice is only tested: against a search of every pairing, and on generated shows with a long
+hold-up, lateness that builds up, dropped segments and segments out of order.
+
+The drawing is only tested. The plan ring, pins, red arcs and callouts are measured back out of the
+SVG for generated shows, and the drift band and labels are tried on examples. Also only tested are
+reading the files, which spellings are the same name, sharing time fairly among flexible segments,
+which mornings get a ring, the report, the wording and printing of messages, the exit codes, and
+that a chart is saved whole or not at all. Arithmetic and indexes are checked at run time where they
+aren't proved, and the proofs cover the runs that finish.

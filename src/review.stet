@@ -49,8 +49,8 @@ pub fn History.usual_lateness(self) -> (Int, Int)? {
 }
 
 pub fn review_show(hours: [Hour], mornings: [Morning], tolerance: Seconds) -> List<Review> {
-  // An hour that came twice would give a line two segments, and a date would make one morning a
-  // habit.
+  // A repeated hour would give one line two segments, and a repeated date could make one bad
+  // morning a habit.
   proved require every i in 1..hours.size { hours[i - 1].number < hours[i].number }
   proved require logs.are_in_order(mornings)
   claim result.map(review => review.hour) == hours

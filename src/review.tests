@@ -117,7 +117,7 @@ fn Shuffle.name(self, at: Int) -> Str {
   ["Traffic", "Sports", "Calls", "Papers", "Weather"][at]
 }
 
-// Only the first bulletin runs long. The hours share their names, but not their lengths.
+// Only the first bulletin runs long. The hours share their names, but not always their lengths.
 test "a segment that airs out of order is found, and isn't blamed for a delay" (
   show: [Shuffle; 3],
   delay: Delay,
