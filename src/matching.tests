@@ -77,6 +77,17 @@ test "the show is followed past a hold-up of more than half an hour" {
     == [900, 120, 480, 1200, 420, 180]
 }
 
+test "the show is followed past a power cut of more than half an hour" {
+  planned = [("News", 300), ("Music", 900), ("Calls", 1800), ("Music", 600)]
+  entries = back_to_back(six, planned[..1]) + back_to_back(six + 2700, planned[1..])
+  expect match_entries(hour_of(6, planned).slots, entries) == [some(0), 1, 2, 3]
+}
+
+test "a show that's back on time after a special isn't read as an hour late" {
+  aired = clock + [("Special", 3600)] + clock[..5] + [("Music", 470), ("Ads", 180)]
+  expect matches([6, 7, 8], six, aired) == "0 1 2 3 4 5 6 - - - - - - - 8 9 10 11 12 13 14"
+}
+
 test "the show is followed when many small overruns add up to more than half an hour" {
   planned = [("A", 60), ("B", 60), ("C", 60), ("D", 60), ("Music", 3000), ("Music", 360)]
   aired = back_to_back(six, [("A", 540), ("B", 540), ("C", 540), ("D", 540), ("Music", 3000)])
