@@ -166,3 +166,71 @@ test "a segment that airs out of order is found, and isn't blamed for a delay" (
     expect found == expected
   }
 }
+
+// The planned start of each entry's segment, and its overrun.
+fn verdicts(hours: [Hour], entries: [Entry]) -> List<(Int, Int)> {
+  reviewed(hours, entries)
+    .filter_map(item => item.slot.map(slot => (Int(slot.start), item.overrun)))
+}
+
+// Hours from 06:00, in each of which a bulletin takes the time that these parts leave.
+fn hours_with_news(show: [List<(Str, Int)>]) -> List<Hour> {
+  List.filled_by(show.size, at => {
+    hour_of(6 + at, [("News", 3600 - show[at].sum(part => part.1))] + show[at])
+  })
+}
+
+fn titled(parts: [(Title, Minutes)]) -> List<(Str, Int)> {
+  parts.map(((title, minutes)) => (title.name, minutes * 60))
+}
+
+fn as_planned(slot: Slot, late: Int = 0) -> Entry {
+  Entry { name: slot.segment.name, start: slot.start + late, length: slot.length }
+}
+
+// A break is either a special broadcast or a gap in the log.
+fn log_of_break(is_special: Bool, from: Int, length: Int) -> List<Entry> {
+  if is_special { back_to_back(from, [("Special", length)]) } else { [] }
+}
+
+type SlotNumber = Int where 0 <= it < 18
+
+test "a show that picks up where a break stopped it is followed, and nobody is blamed" (
+  show: [[(Title, Minutes); 5]; 3],
+  stop: SlotNumber,
+  delay: Delay,
+  is_special: Bool,
+) {
+  hours = hours_with_news(show.map(parts => titled(parts)))
+  slots = hours.flat_map(hour => copy hour.slots)
+  entries = slots[..stop].map(slot => as_planned(slot))
+    + log_of_break(is_special, slots[stop].start, delay)
+    + slots[stop..].map(slot => as_planned(slot, late: delay))
+
+  // A log that begins at 07:00 doesn't count for the 06:00 hour.
+  if entries[0].start >= seven { return }
+  expect verdicts(hours, entries) == slots.map(slot => (Int(slot.start), 0))
+}
+
+// The hours share their names. What airs after the break starts on time, and is of any length.
+test "a show that's back on time after a break is read by the clock" (
+  show: [[ShortMinutes; 5]; 3],
+  aired_minutes: [ShortMinutes; 18],
+  ends: (SlotNumber, SlotNumber),
+  is_special: Bool,
+) {
+  names: [Str] = ["Traffic", "Sports", "Calls", "Papers", "Weather"]
+  hours = hours_with_news(show.map(hour => List.filled_by(5, at => (names[at], hour[at] * 60))))
+  slots = hours.flat_map(hour => copy hour.slots)
+  (first, last) = (min(ends.0, ends.1), max(ends.0, ends.1))
+  var entries = slots[..first].map(slot => as_planned(slot))
+    + log_of_break(is_special, slots[first].start, slots[last].end() - slots[first].start)
+  var expected = slots[..first].map(slot => (Int(slot.start), 0))
+  for at in last + 1..slots.size {
+    length = aired_minutes[at] * 60
+    entries.push(Entry { ..as_planned(slots[at]), length })
+    expected.push((Int(slots[at].start), max(length - slots[at].length, 0)))
+  }
+
+  expect verdicts(hours, entries) == expected
+}
