@@ -35,8 +35,10 @@
   planned lengths, then the one that covers the most planned time, then the one closest to the
   planned starts.
 - An entry has to start less than 30 minutes from its segment's planned start. On the late side, the
-  furthest that the show may have been behind so far that morning is added to that. So one gap of
-  30 minutes or more in a log is read as segments that were dropped, and not as a delay.
+  furthest that the show may have been behind so far that morning is added to that.
+- After a gap or something unplanned, a show is taken to have gone back to the clock. It's read as
+  delayed only if that matches more lines, and either leaves fewer runs of dropped segments or wins
+  at least two more matches than it overturns.
 - A segment that aired out of order is matched if its hour has just one entry and one segment of
   that name left over. Its hour is that of the matched segments on each side of it. Between two
   hours it's the one whose segment is closer in length, and at either end of the show, the clock's.

@@ -17,7 +17,9 @@ const reach = 30 * 60
 pub fn match_entries(slots: [Slot], entries: [Entry]) -> List<Size?> {
   claim is_matching(slots, entries, result)
 
-  var aired_as = match_in_order(slots, entries)
+  on_time = match_in_order(slots, entries, :by_the_clock)
+  delayed = match_in_order(slots, entries, :where_it_left_off)
+  var aired_as = if explains_more(delayed, on_time) { delayed } else { on_time }
   match_moved(slots, entries, edit aired_as)
   aired_as
 }
@@ -31,6 +33,27 @@ pub spec fn is_matching(slots: [Slot], entries: [Entry], aired_as: [Size?]) -> B
         and every j, other in aired_as { j == i or other != found }
     }
   }
+}
+
+// How a show goes on after a break, which is a gap in its log or something unplanned.
+type Restart = by_the_clock | where_it_left_off
+
+// Hours look alike, so a long delay can win a match or a closer length by chance. It's believed
+// only if it wins clearly more matches than it overturns, or wins some and leaves fewer holes in
+// the plan.
+fn explains_more(delayed: [Size?], on_time: [Size?]) -> Bool {
+  gained = delayed.count(found => found is not none) - on_time.count(found => found is not none)
+  var overturned = 0
+  for at, found in on_time {
+    if found is not none and found != delayed[at] { overturned += 1 }
+  }
+
+  gained > overturned + 1 or (gained > 0 and holes(delayed) < holes(on_time))
+}
+
+// Counts the runs of slots that didn't air.
+fn holes(aired_as: [Size?]) -> Int {
+  aired_as.chunks_by(found => found is none).count(run => run[0] is none)
 }
 
 // One way to line up the entries so far. `covered` is the planned time of the slots that it
@@ -75,15 +98,21 @@ fn beats(reading: Reading, rival: Reading?) -> Bool {
   if rival is some(other) { reading.rank() < other.rank() } else { true }
 }
 
-fn match_in_order(slots: [Slot], entries: [Entry]) -> List<Size?> {
+fn match_in_order(slots: [Slot], entries: [Entry], restart: Restart) -> List<Size?> {
   claim is_matching(slots, entries, result)
 
   // `best[n]` is the best reading of the entries so far that uses only the first n slots.
   var best = List.filled(slots.size + 1, some(Reading {})), pairs = List<Pair>()
-  var behind = 0, furthest_behind = 0
+
+  // `due` is the planned start of the slot that the show has got to.
+  var furthest_behind = 0, due = slots.first_where(slot => is_logged(slot, entries))?.start
   for entry_at, entry in entries {
     // No reading has used this entry yet, so adding it to one can't use it twice.
     invariant are_linked(pairs, slots, entries) and all_end_before(best, pairs, entry_at)
+
+    if restart is :where_it_left_off and due is some(start) {
+      furthest_behind = max(furthest_behind, entry.start - start)
+    }
 
     is_in_show =
       is_in_planned_hours(entry, slots) or is_owed(entry_at, slots, entries, furthest_behind)
@@ -113,12 +142,10 @@ fn match_in_order(slots: [Slot], entries: [Entry]) -> List<Size?> {
     }
 
     if slot_reached(best, next) is some(at) {
-      behind = max(drift.late_end(slots[at], entry), 0)
-    } else if is_in_show {
-      behind += entry.length
+      furthest_behind = max(furthest_behind, drift.late_end(slots[at], entry))
+      due = slots.get(at + 1)?.start
     }
 
-    furthest_behind = max(furthest_behind, behind)
     best = next
   }
 

@@ -225,14 +225,19 @@ fn best_by_brute_force(slots: [Slot], entries: [Entry], lost: [Int]) -> (Int, In
   best
 }
 
-fn lost_by_brute_force(slots: [Slot], entries: [Entry]) -> List<Int> {
-  var lost: List<Int> = [0], behind = 0
+fn lost_by_brute_force(slots: [Slot], entries: [Entry], restart: Restart) -> List<Int> {
+  var lost: List<Int> = [0], done = 0
   for at, entry in entries {
+    if restart is :where_it_left_off and done < slots.size {
+      lost[at] = max(lost[at], entry.start - slots[done].start)
+    }
+
     so_far = best_by_brute_force(slots, entries[..at], lost).0
-    behind += entry.length
+    var behind = 0
     for last, slot in slots {
       if best_by_brute_force(slots[..last + 1], entries[..at + 1], lost).0 < so_far {
-        behind = max(entry.end() - slot.end(), 0)
+        behind = entry.end() - slot.end()
+        done = last + 1
         break
       }
     }
@@ -246,12 +251,13 @@ fn lost_by_brute_force(slots: [Slot], entries: [Entry]) -> List<Int> {
 test "the reading in order is the best that there is" (
   planned: List<(Title, Minutes)>,
   aired: List<(Title, Minutes)>,
+  restart: Restart,
 ) {
   rest = 3600 - parts(planned).sum(part => part.1)
   slots = hour_of(6, parts(planned) + [("music", rest)]).slots
   entries = back_to_back(six, parts(aired))
   var count = 0, lengths = 0, covered = 0, starts = 0
-  for at, found in match_in_order(slots, entries) {
+  for at, found in match_in_order(slots, entries, restart) {
     entry = entries[found else continue]
     count -= 1
     lengths += (entry.length - slots[at].length).abs()
@@ -260,7 +266,7 @@ test "the reading in order is the best that there is" (
   }
 
   expect (count, lengths, covered, starts)
-    == best_by_brute_force(slots, entries, lost_by_brute_force(slots, entries))
+    == best_by_brute_force(slots, entries, lost_by_brute_force(slots, entries, restart))
 }
 
 test "an entry stands for at most one segment, of its own name" (
