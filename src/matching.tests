@@ -34,6 +34,12 @@ test "an entry halfway between two lengths is the longer segment, however late i
     == "0 1 - - 2 - -"
 }
 
+test "a segment that's on time and cut short isn't a dropped namesake's overrun" {
+  planned = [("Music", 280), ("Calls", 1420), ("Music", 420), ("News", 1480)]
+  aired = back_to_back(six, [("Special", 1700 + each(0, 90, -299)), ("Music", 340), ("News", 1480)])
+  expect match_entries(hour_of(6, planned).slots, aired) == [none, none, some(1), 2]
+}
+
 test "the end of an hour that spills over still belongs to it" {
   late = [("News", 600)] + clock[1..]
   expect matches([6], six, late) == "0 1 2 3 4 5 6"
