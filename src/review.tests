@@ -234,3 +234,17 @@ test "a show that's back on time after a break is read by the clock" (
 
   expect verdicts(hours, entries) == expected
 }
+
+test "whatever is dropped, a segment that keeps to its own time is found there" (
+  show: [[(Title, Minutes); 5]; 3],
+  cuts: [Extra?; 18],
+) {
+  hours = hours_with_news(show.map(parts => titled(parts)))
+  var entries = List<Entry>()
+  for at, slot in hours.flat_map(hour => copy hour.slots) {
+    cut = cuts[at] else continue
+    entries.push(Entry { ..as_planned(slot), length: max(slot.length - cut, 1) })
+  }
+
+  expect verdicts(hours, entries) == entries.map(entry => (Int(entry.start), 0))
+}
