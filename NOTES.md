@@ -42,6 +42,8 @@
 - A segment that aired out of order is matched if its hour has just one entry and one segment of
   that name left over. Its hour is that of the matched segments on each side of it. Between two
   hours it's the one whose segment is closer in length, and at either end of the show, the clock's.
+- Where only dropped segments lie between two namesakes, a line that starts within 5 minutes of one
+  and fits in it is that one, cut short, unless it has the other's length almost to the second.
 - A segment that's logged in several rows matches one of them, and the others are unplanned.
 - A segment that spills past the hour still belongs to its own hour. Outside the planned hours, the
   first entry that matches nothing in order ends the show, unless it could be a late segment whose

@@ -12,6 +12,9 @@ import ./times
 // Hours tend to look alike, so with no limit one could be read as its neighbor.
 const reach = 30 * 60
 
+// An entry that starts this near to a segment's planned start is roughly on time for it.
+const near = 5 * 60
+
 // `slots` are those of every planned hour, and both lists are in order of time. Returns, for each
 // slot, the position of the entry that it aired as.
 pub fn match_entries(slots: [Slot], entries: [Entry]) -> List<Size?> {
@@ -21,6 +24,7 @@ pub fn match_entries(slots: [Slot], entries: [Entry]) -> List<Size?> {
   delayed = match_in_order(slots, entries, :where_it_left_off)
   var aired_as = if explains_more(delayed, on_time) { delayed } else { on_time }
   match_moved(slots, entries, edit aired_as)
+  rematch_cut_short(slots, entries, edit aired_as)
   aired_as
 }
 
@@ -267,4 +271,48 @@ fn only_spare_namesake(entry: Entry, hour: Int, slots: [Slot], aired_as: [Size?]
   }
 
   found
+}
+
+// A segment that was cut short may be closest in length to a dropped namesake. This gives it its
+// own slot back. It comes last, so that a short entry can't take the slot from one that fits
+// better.
+fn rematch_cut_short(slots: [Slot], entries: [Entry], edit aired_as: [Size?]) {
+  proved require is_matching(slots, entries, aired_as)
+  claim is_matching(slots, entries, aired_as)
+
+  // This ends, since each turn brings an entry nearer to its slot's start.
+  while find_cut_short(slots, entries, aired_as) is some((from, to)) { aired_as.swap(from, to) }
+}
+
+// Returns an entry's slot and a better one, with only dropped slots between the two.
+fn find_cut_short(slots: [Slot], entries: [Entry], aired_as: [Size?]) -> (Size, Size)? {
+  claim if result is some((from, to)) {
+    aired_as[to] is none and aired_as[from] is some(at) and is_namesake(entries[at], slots[to])
+  }
+
+  var first_free: Size = 0
+  for from, found in aired_as {
+    entry = entries[found else continue]
+    for to in first_free..slots.size {
+      if to == from { continue }
+      if aired_as[to] is not none { break }
+      if is_cut_from(entry, slots[to], rival: slots[from]) and is_logged(slots[to], entries) {
+        return (from, to)
+      }
+    }
+
+    first_free = from + 1
+  }
+
+  none
+}
+
+// The entry has to be roughly on time. For each minute that it's off, it has to miss the rival's
+// length by a second, so that a late segment that kept its length stays where it is.
+fn is_cut_from(entry: Entry, slot: Slot, rival: Slot) -> Bool {
+  apart = drift.late_start(slot, entry).abs()
+  is_namesake(entry, slot)
+    and entry.length <= slot.length
+    and apart < drift.late_start(rival, entry).abs()
+    and apart <= min(near, 60 * (entry.length - rival.length).abs())
 }

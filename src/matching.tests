@@ -40,6 +40,11 @@ test "a segment that's on time and cut short isn't a dropped namesake's overrun"
   expect match_entries(hour_of(6, planned).slots, aired) == [none, none, some(1), 2]
 }
 
+test "an extra spot doesn't take the place of the break that it delays" {
+  aired = clock[..2] + [("Ads", 30), ("Ads", 140)] + clock[3..]
+  expect matches([6], six, aired) == "0 1 3 4 5 6 7"
+}
+
 test "the end of an hour that spills over still belongs to it" {
   late = [("News", 600)] + clock[1..]
   expect matches([6], six, late) == "0 1 2 3 4 5 6"
