@@ -144,6 +144,11 @@ test "a moved segment doesn't end a show that has run past its last hour" {
   expect match_entries(hour_of(6, planned).slots, back_to_back(six, aired)) == [some(0), 2, 3, 1, 4]
 }
 
+test "a jingle doesn't end a show that has run past its last hour" {
+  aired = [("News", 500)] + clock[1..6] + [("Jingle", 10), ("Ads", 180)]
+  expect matches([6], six, aired) == "0 1 2 3 4 5 7"
+}
+
 test "the next show's opener isn't a dropped segment that was moved" {
   aired = clock[..4] + [("Calls", 1620), ("Ads", 180), ("Music", 1200)]
   expect matches([6], six, aired) == "0 1 2 3 4 - 5"
