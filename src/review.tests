@@ -248,3 +248,24 @@ test "whatever is dropped, a segment that keeps to its own time is found there" 
 
   expect verdicts(hours, entries) == entries.map(entry => (Int(entry.start), 0))
 }
+
+type JingleLength = Int where 1 <= it <= 59
+type Offset = Int where -1200 <= it <= 1200
+
+test "jingles hide no segment, however far the show spills out of its hour" (
+  opening: [(Title, Minutes); 4],
+  closing: [(Title, Minutes); 4],
+  jingles: [JingleLength?; 9],
+  offset: Offset,
+) {
+  news = 3600 - (titled(opening) + titled(closing)).sum(part => part.1)
+  hour = hour_of(6, titled(opening) + [("News", news)] + titled(closing))
+  var aired = List<(Str, Int)>()
+  for at, slot in hour.slots {
+    if jingles[at] is some(length) { aired.push(("Jingle", length)) }
+    aired.push((slot.segment.name.text, slot.length))
+  }
+
+  expect verdicts([hour], back_to_back(six + offset, aired))
+    == hour.slots.map(slot => (Int(slot.start), 0))
+}
