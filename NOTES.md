@@ -46,8 +46,8 @@
   and fits in it is that one, cut short, unless it has the other's length almost to the second.
 - A segment that's logged in several rows matches one of them, and the others are unplanned.
 - A segment that spills past the hour still belongs to its own hour. Outside the planned hours, the
-  first entry that matches nothing in order ends the show, unless it could be a late segment whose
-  name has aired less often than was planned.
+  first entry of a minute or more that matches nothing in order ends the show, unless it could be a
+  late segment whose name has aired less often than was planned. What's unplanned there isn't listed.
 - A morning counts only for the hours that it logged. If that's none, a warning says so.
 - A log row of length 0:00 didn't air. Rows may overlap, but the same name at the same date and
   time is refused. A morning is one calendar date, in the same local time as the plan.

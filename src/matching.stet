@@ -15,6 +15,9 @@ const reach = 30 * 60
 // An entry that starts this near to a segment's planned start is roughly on time for it.
 const near = 5 * 60
 
+// Anything shorter is a jingle or an ident, which is no sign that another show is on air.
+const shortest_sign_of_a_show = 60
+
 // `slots` are those of every planned hour, and both lists are in order of time. Returns, for each
 // slot, the position of the entry that it aired as.
 pub fn match_entries(slots: [Slot], entries: [Entry]) -> List<Size?> {
@@ -118,8 +121,9 @@ fn match_in_order(slots: [Slot], entries: [Entry], restart: Restart) -> List<Siz
       furthest_behind = max(furthest_behind, entry.start - start)
     }
 
-    is_in_show =
-      is_in_planned_hours(entry, slots) or is_owed(entry_at, slots, entries, furthest_behind)
+    is_in_show = entry.length < shortest_sign_of_a_show
+      or is_in_planned_hours(entry, slots)
+      or is_owed(entry_at, slots, entries, furthest_behind)
     var next = if is_in_show { copy best } else { ending_show(entry, slots, best) }
     for at, slot in slots {
       invariant are_linked(pairs, slots, entries) and all_end_before(best, pairs, entry_at)

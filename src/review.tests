@@ -88,10 +88,10 @@ test "as lateness builds up, each segment is blamed for just what it added" (sho
       expected.push((Int(slot.start), if added > 15 { added } else { 0 }))
       now += slot.length
 
-      // After the planned hours, an unplanned item would be the next show's.
-      if step.loss is :newsflash and step.extra > 0 and now < 9 * 3600 {
+      // After the planned hours, an unplanned item of a minute or more would be the next show's.
+      if step.loss is :newsflash and step.extra > 0 and (now < 9 * 3600 or step.extra < 60) {
         entries.append(back_to_back(now, [("Newsflash", Int(step.extra))]))
-        expected.push((none, 0))
+        if now < 9 * 3600 { expected.push((none, 0)) }  // Later ones are in no hour's review.
       }
 
       now += step.extra
