@@ -26,6 +26,14 @@ test "a morning only counts for the hours that it logged" {
   expect reviews[1].segments.map(segment => segment.airings.size) == [1, 0]
 }
 
+test "an hour counts though its one line began just before it" {
+  hours = [hour_of(6, [("Music", 3600)]), hour_of(7, [("Network News", 3600)])]
+  (name, airings) = each(("Network News", 1), ("President's address", 0))
+  aired = back_to_back(six, [("Music", 3598), (name, 3600)])
+  review = review_show(hours, [morning(4, aired)], 15)[1]
+  expect review.rings.size == 1 and review.segments[0].airings.size == airings
+}
+
 type Title = music | ads | calls
 type Minutes = Int where 1 <= it <= 7
 type Delay = Int where 16 <= it <= 5400
