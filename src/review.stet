@@ -70,6 +70,17 @@ pub fn review_show(hours: [Hour], mornings: [Morning], tolerance: Seconds) -> Li
     }
   }
 
+  // A morning that was on air at half past has a ring, whenever that entry began.
+  claim every review in result {
+    every morning in mornings {
+      if morning.entries.any(
+        entry => entry.start <= review.hour.number * 3600 + 1800 < entry.end()
+      ) {
+        review.rings.any(ring => ring.date == morning.date)
+      }
+    }
+  }
+
   // However the logs were matched, nobody is called out for more mornings than they ran long on.
   claim every review in result {
     every segment in review.segments {

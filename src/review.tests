@@ -277,3 +277,14 @@ test "jingles hide no segment, however far the show spills out of its hour" (
   expect verdicts([hour], back_to_back(six + offset, aired))
     == hour.slots.map(slot => (Int(slot.start), 0))
 }
+
+test "wherever the log of an early show stops, each of its lines is found" (
+  show: [[(Title, Minutes); 5]; 3],
+  last: SlotNumber,
+  early: Extra,
+) {
+  hours = hours_with_news(show.map(parts => titled(parts)))
+  slots = hours.flat_map(hour => copy hour.slots)[..last + 1]
+  expect verdicts(hours, slots.map(slot => as_planned(slot, late: -early)))
+    == slots.map(slot => (Int(slot.start), 0))
+}
