@@ -48,7 +48,8 @@
 - A segment that spills past the hour still belongs to its own hour. Outside the planned hours, the
   first entry of a minute or more that matches nothing in order ends the show, unless it could be a
   late segment whose name has aired less often than was planned. What's unplanned there isn't listed.
-- A morning counts only for the hours that it logged. If that's none, a warning says so.
+- A morning counts for an hour if it aired one of its segments, began something unplanned in it, or
+  was on air at half past. If it counts for none, a warning says so.
 - A log row of length 0:00 didn't air. Rows may overlap, but the same name at the same date and
   time is refused. A morning is one calendar date, in the same local time as the plan.
 - "Usual" lateness and a callout's figure are medians, and the lower of two in the middle. A

@@ -215,7 +215,11 @@ fn is_namesake(entry: Entry, slot: Slot) -> Bool { entry.name.key == slot.segmen
 fn is_logged(slot: Slot, entries: [Entry]) -> Bool {
   first = entries.first() else return false
   last = entries.last() else return false
-  first.start / times.hour <= slot.start / times.hour <= last.start / times.hour
+
+  // The last entry may have begun a little before its own hour.
+  is_reached =
+    slot.start / times.hour <= last.start / times.hour or slot.start <= last.start + last.length / 2
+  first.start / times.hour <= slot.start / times.hour and is_reached
 }
 
 fn is_in_planned_hours(entry: Entry, slots: [Slot]) -> Bool {

@@ -158,6 +158,12 @@ fn review_hour(hour: Hour, whole_mornings: [Ring], tolerance: Seconds) -> Review
     any whole in whole_mornings { is_part_of(ring, whole) }
   }
 
+  claim every whole in whole_mornings {
+    if whole.items.any(item => is_on_at_half_past(item.entry, hour)) {
+      result.rings.any(ring => ring.date == whole.date)
+    }
+  }
+
   // No airing is lost by cutting the mornings into hours, however late it was.
   claim every segment in result.segments {
     segment.airings == entries_in(segment.slot, whole_mornings)
@@ -205,12 +211,21 @@ fn part_in(hour: Hour, morning: Ring) -> Ring? {
     entry_in(slot, morning) == if result is some(ring) { entry_in(slot, ring) } else { none }
   }
 
-  if not morning.items.any(item => item.belongs_to(hour)) { return none }
+  claim if morning.items.any(item => is_on_at_half_past(item.entry, hour)) { result is not none }
+
+  if not morning.items.any(item => item.belongs_to(hour) or is_on_at_half_past(item.entry, hour)) {
+    return none
+  }
+
   items = morning.items.filter(item => {
     item.belongs_to(hour) or (item.entry.start < hour.end() and item.entry.end() > hour.start())
   })
 
   Ring { date: morning.date, items }
+}
+
+fn is_on_at_half_past(entry: Entry, hour: Hour) -> Bool {
+  entry.start <= hour.start() + times.hour / 2 < entry.end()
 }
 
 // Returns what aired in this slot, or none if it was dropped. Starts are compared first for speed.
