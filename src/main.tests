@@ -80,6 +80,14 @@ test "a morning that misses every planned hour gets a warning" with scenarios {
   })
 }
 
+test "so does a morning on which everything was skipped" with scenarios {
+  with_tool(() => {
+    write_file("off.csv", "date,start,length,segment\n2027-01-06,06:00:00,0:00,News\n")
+    expect run_command("plan.csv log.csv off.csv").stderr
+      == "showclock: 2027-01-06 is left out, since every length in its log is 0:00\n"
+  })
+}
+
 test "every impossible hour is reported, and nothing is printed" with scenarios {
   rows = """
     5,Music,music,,,1:00,
