@@ -20,6 +20,11 @@ pub fn Logbook.add(edit self, text: Str) {
 }
 
 fn Logbook.add_row(edit self, row: Row) {
+  // Every date in a log becomes a morning, so that it's either shown or warned of.
+  claim if succeeds {
+    time.Date.parse(row.get("date")) is some(logged) and @by_date.has(logged)
+  }
+
   date = time.Date.parse(row.get("date")) else fail row.expected("date", "written as 2027-01-04")
   start = times.parse_time_of_day(row.get("start"))
     else fail row.expected("start", "a time of day such as 06:05:00")
