@@ -31,6 +31,7 @@ fn Logbook.add_row(edit self, row: Row) {
   seconds = times.parse_seconds(row.get("length"))
     else fail row.expected("length", "minutes and seconds such as 4:30")
   name = row.segment_name()
+  edit entries = @by_date.get_or_insert(date, [])
 
   // Playout systems log an item that was skipped with a length of 0:00.
   length = Length.of(seconds) else return
@@ -38,7 +39,7 @@ fn Logbook.add_row(edit self, row: Row) {
     fail row.error("{name.text} at {times.clock(start)} on {date} is logged twice")
   }
 
-  @by_date.get_or_insert(date, []).push(Entry { name, start, length })
+  entries.push(Entry { name, start, length })
 }
 
 // The mornings run from earliest to latest, with no date twice, and so do the entries of each.

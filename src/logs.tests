@@ -20,7 +20,7 @@ test "rows are gathered by date and sorted, whichever file they're in" {
 }
 
 test "an item with no length didn't air" {
-  expect summary(["2027-01-05,06:05:00,0:00,Ads\n"]).is_empty()
+  expect summary(["2027-01-05,06:05:00,0:00,Ads\n"]) == ["2027-01-05 "]
 }
 
 test "a log that's given twice is refused" {

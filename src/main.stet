@@ -65,7 +65,9 @@ fn load_mornings(files: [cli.File]) -> List<Morning> {
 
 fn warn_of_unused(mornings: [Morning], reviews: [Review]) {
   for morning in mornings {
-    if not reviews.any(hour => hour.rings.any(ring => ring.date == morning.date)) {
+    if morning.entries.is_empty() {
+      complain("{morning.date} is left out, since every length in its log is 0:00")
+    } else if not reviews.any(hour => hour.rings.any(ring => ring.date == morning.date)) {
       complain("{morning.date} is left out, since none of its log is in a planned hour")
     }
   }
