@@ -24,6 +24,24 @@ test "a spreadsheet's habits are put up with" {
   expect drafts[1].segments[0].kind == :news
 }
 
+// The proofs begin with the hours as they were read, so they'd hold of a reader that lost a row.
+test "every row reaches its own hour, in order and as it was written" (
+  first: (HourNumber, Kind, Timing),
+  others: List<(HourNumber, Kind, Timing)>,
+) {
+  var text = Text(header), written = List<(HourNumber, Segment)>()
+  for at, (number, kind, timing) in [first] + others {
+    start = timing.fixed_start.map(seconds => times.minutes(seconds)) else ""
+    lengths =
+      [timing.wanted, timing.shortest, timing.longest].map(seconds => times.minutes(seconds))
+    text.add("{number},Part {at},{kind.name},{start},{lengths.join(",")}\n")
+    written.push((number, Segment { name: Name("Part {at}"), kind, timing }))
+  }
+
+  expect parse(text).flat_map(draft => draft.segments.map(segment => (draft.number, segment)))
+    == written.sorted_by(row => row.0)
+}
+
 fn complaint(text: Str) -> Text {
   _ = parse(text) catch e { return "{e.line}: {e.message}" }
   "accepted"
