@@ -7,14 +7,24 @@
   mornings that the segment aired, and on at least two.
 - **Which segment was it, when names repeat?** A log gives only names, so if one of two "Music"
   segments is dropped, it can't say which. The program picks the reading that's closest to the
-  planned lengths, which gives the presenter the benefit of the doubt. Distinct names remove the
-  guess.
+  planned lengths. That can hide an overrun, or put it on the wrong namesake: if the example's 06:13
+  Ads run 2:30 and a special takes the time to 06:30, they're read as the 06:27 Ads, early. Going by
+  the clock would blame late segments instead. Distinct names remove the guess.
 - **Was it moved, or was its namesake dropped?** A log can read both ways, and the program takes the
   reading with the most segments in order. If that's the wrong one, a shorter namesake is blamed.
   For one, a log that ends with the 06:50 "Traffic" moved to 07:01 is read as the 07:05 "Traffic".
 - **Where does the show end?** If a log runs on into the next show, and that opens with names that
-  this one dropped near its end, they're taken for this show's. Ending the log with the show, or
-  distinct names, removes the guess.
+  this one dropped near its end, they're taken for this show's, even after a jingle. The other way
+  round, an unplanned item of a minute or more after the last hour ends a late show, and the rest
+  "didn't air". If logs always end with the show, that second rule could go.
+- **Was it a delay, or was that time dropped?** After a long break the clock is believed, unless a
+  delay explains more. So a show that's nearly an hour late and also drops or moves segments may be
+  read as its next hour. A show that's 30 minutes early isn't followed, nor is one whose log begins
+  an hour late. Each of these can blame a shorter namesake.
+- **Should a segment's rows be added up?** They aren't, so three 4:00 songs that are each logged as
+  "Music" in a 6:13 segment show as two unplanned rows, and never as an overrun.
+- **Does a log that stops early mean that the rest was dropped?** The rest of its hour is listed as
+  "didn't air". It could be "not logged".
 
 ## Rules that must always hold
 1. The planned ring totals exactly 3,600 seconds, with no gap and no overlap.
@@ -30,7 +40,8 @@
 - If any hour is impossible, nothing is written, and each such hour's first problem is reported.
 - A fixed start pins only the start. That segment's length may still be flexible.
 - Every planned length and minimum is at least a second. An odd second goes to the earlier segment.
-- Names match whatever their case and spacing, but accents count. Extra columns are ignored.
+- Names match whatever their case and spacing, but accents count. Extra columns are ignored, but
+  no two may have the same heading.
 - A morning is matched in order. The reading with the most matches wins, then the one closest to the
   planned lengths, then the one that covers the most planned time, then the one closest to the
   planned starts.

@@ -71,15 +71,17 @@ Proved, for the logs as they were read, of the findings that the report and the 
 - However the lines were matched, a segment is never called out for more mornings than had a line
   of its name that was too long for it. So one bad morning is never a habit.
 - A segment's usual lateness is the median over its airings.
+- A morning counts for every planned hour in which it was on air at half past.
 
 The proofs don't say that a line is matched at all, or to which of several segments of its name. A
 wrong choice could still show as an overrun, and NOTES.md says where a log leaves it open. That
 choice is only tested: against a search of every pairing, and on generated shows with a long
-hold-up, lateness that builds up, dropped segments and segments out of order.
+hold-up, a power cut or a special, lateness that builds up, jingles, and segments that were dropped,
+cut short or out of order.
 
 The drawing is only tested. The plan ring, pins, red arcs and callouts are measured back out of the
 SVG for generated shows, and the drift band and labels are tried on examples. Also only tested are
 reading the files, which spellings are the same name, sharing time fairly among flexible segments,
-which mornings get a ring, the report, the wording and printing of messages, the exit codes, and
-that a chart is saved whole or not at all. Arithmetic and indexes are checked at run time where they
-aren't proved, and the proofs cover the runs that finish.
+which other mornings get a ring, the report, the wording and printing of messages, the exit codes,
+and that a chart is saved whole or not at all. Arithmetic and indexes are checked at run time where
+they aren't proved, and the proofs cover the runs that finish.
