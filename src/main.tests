@@ -151,3 +151,79 @@ test "whatever fails, the saved chart is the old one or the new one" with scenar
     check_all_or_nothing("plan.csv -o clock.svg")
   })
 }
+
+const one_hour = """
+  hour,segment,kind,start,length,min,max
+  6,News,news,0:00,5:00,,
+  6,Music,music,,25:00,10:00,
+  6,Traffic,traffic,30:00,2:00,,
+  6,Calls,calls,,26:00,10:00,
+  6,Ads,ads,58:00,2:00,,
+  """
+
+fn check_report(planned: Str, log: Str, stdout: Str) {
+  with_tool(() => {
+    write_file("plan.csv", planned)
+    write_file("log.csv", log)
+    expect run_command("plan.csv log.csv --text") == CommandResult { stdout }
+  })
+}
+
+test "a filler that starts early and ends on time isn't called out" with scenarios {
+  log = """
+    date,start,length,segment
+    2027-01-04,06:00:00,4:00,News
+    2027-01-04,06:04:00,26:00,Music
+    2027-01-04,06:30:00,2:00,Traffic
+    2027-01-04,06:32:00,26:00,Calls
+    2027-01-04,06:58:00,2:00,Ads
+    2027-01-05,06:00:00,4:00,News
+    2027-01-05,06:04:00,26:00,Music
+    2027-01-05,06:30:00,2:00,Traffic
+    2027-01-05,06:32:00,26:00,Calls
+    2027-01-05,06:58:00,2:00,Ads
+    """
+  stdout = """
+    The 06:00 hour, 2 mornings
+    start            segment  length  aired  usual start  habitual overrun
+    06:00:00  fixed  News       5:00      2         0:00
+    06:05:00         Music     25:00      2        -1:00
+    06:30:00  fixed  Traffic    2:00      2         0:00
+    06:32:00         Calls     26:00      2         0:00
+    06:58:00  fixed  Ads        2:00      2         0:00
+
+    """
+  check_report(one_hour, log, stdout)
+}
+
+test "an early segment is blamed only for the time past its planned end" with scenarios {
+  log = """
+    date,start,length,segment
+    2027-01-04,06:00:00,4:00,News
+    2027-01-04,06:04:00,26:15,Music
+    2027-01-04,06:30:15,2:00,Traffic
+    2027-01-04,06:32:15,26:20,Calls
+    2027-01-04,06:58:35,2:00,Ads
+    2027-01-05,06:00:00,4:00,News
+    2027-01-05,06:04:00,26:16,Music
+    2027-01-05,06:30:16,2:00,Traffic
+    2027-01-05,06:32:16,26:20,Calls
+    2027-01-05,06:58:36,2:00,Ads
+    2027-01-06,06:00:00,4:00,News
+    2027-01-06,06:04:00,26:40,Music
+    2027-01-06,06:30:40,2:00,Traffic
+    2027-01-06,06:32:40,26:20,Calls
+    2027-01-06,06:59:00,2:00,Ads
+    """
+  stdout = """
+    The 06:00 hour, 3 mornings
+    start            segment  length  aired  usual start  habitual overrun
+    06:00:00  fixed  News       5:00      3         0:00
+    06:05:00         Music     25:00      3        -1:00  +0:16 on 2 of 3 mornings
+    06:30:00  fixed  Traffic    2:00      3        +0:16
+    06:32:00         Calls     26:00      3        +0:16  +0:20 on 3 of 3 mornings
+    06:58:00  fixed  Ads        2:00      3        +0:36
+
+    """
+  check_report(one_hour, log, stdout)
+}
