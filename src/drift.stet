@@ -23,6 +23,11 @@ pub spec fn ran_long(slot: Slot, entry: Entry, tolerance: Int) -> Bool {
   entry.length > slot.length + tolerance
 }
 
+// The segment both ran this much too long, and ended this much too late.
+pub spec fn really_added(slot: Slot, entry: Entry, seconds: Int) -> Bool {
+  entry.length >= slot.length + seconds and entry.end() >= slot.end() + seconds
+}
+
 pub proof fn start_is_ignored(slot: Slot, on_time: Entry, late: Entry, tolerance: Seconds) {
   require on_time.length == late.length
   claim overrun(slot, on_time, tolerance) == overrun(slot, late, tolerance)

@@ -92,6 +92,24 @@ pub fn review_show(hours: [Hour], mornings: [Morning], tolerance: Seconds) -> Li
     }
   }
 
+  // No red arc or callout blames a segment for a late start, or for time before its planned end.
+  claim every review in result {
+    every ring in review.rings {
+      every item in ring.items {
+        item.overrun == 0
+          or (item.slot is some(slot) and drift.really_added(slot, item.entry, item.overrun))
+      }
+    }
+  }
+
+  claim every review in result {
+    every segment in review.segments {
+      if segment.habit is some(habit) {
+        any entry in segment.airings { drift.really_added(segment.slot, entry, habit.typical) }
+      }
+    }
+  }
+
   slots = hours.flat_map(hour => copy hour.slots)
   whole_mornings = mornings.map(morning => match_morning(slots, morning, tolerance))
   prove every at, ring in whole_mornings {
