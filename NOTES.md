@@ -1,8 +1,6 @@
 # Notes
 
 ## Open questions
-- **What is an overrun?** Taken here as airing for longer than the fitted plan allows, measured from
-  the segment's own start. So a filler that starts early and stretches to end on time overruns too.
 - **What is habitual?** Taken as overrunning by more than 15 seconds on more than half of the
   mornings that the segment aired, and on at least two.
 - **Which segment was it, when names repeat?** A log gives only names, so if one of two "Music"
@@ -31,9 +29,11 @@
 2. A fixed segment never moves.
 3. No segment is squeezed below its minimum, or stretched past its maximum.
 4. An impossible hour is reported, and an hour that can be fitted is never called impossible.
-5. A late start inherited from an earlier segment is never counted as an overrun.
+5. A late start inherited from an earlier segment is never counted as an overrun: a segment is
+   never blamed for more than it ran beyond its planned length.
 6. One bad morning is never called a habit.
 7. A line of a log stands for at most one planned segment, and only for one of its own name.
+8. A segment that ends by its planned end has no overrun.
 
 ## Other rules
 - An hour is also impossible if it would leave dead air, or if its fixed starts are out of order.

@@ -23,6 +23,11 @@ From the center outward:
 - **Callouts** for segments that overran on more than half of the mornings that they aired, and on
   at least two.
 
+## What counts
+**An overrun** is how far a segment ends past its planned length, counted from the later of its real
+and planned starts. So a late start isn't held against it, and time before its planned start is
+free. It counts, in full, only if it's more than the tolerance.
+
 ## The plan
 A CSV file with a row for each segment, in running order.
 
@@ -63,13 +68,14 @@ Proved, for every hour as it was read from the plan:
 
 Proved, for the logs as they were read, of the findings that the report and the chart are given:
 - A line of a log is matched to at most one segment, and only to one of its own name.
-- A line's overrun comes from its length and its matched segment's, and never from when it started.
-  An unmatched line has none.
+- A matched line's overrun is the figure given above, and an unmatched line has none.
+- No overrun or callout is more than the segment ran beyond its planned length, or more than it
+  ended past its planned end.
 - A segment's airings are exactly the lines that were matched to it, at most one for each date.
 - A segment has a habit exactly when it overran on more than half of its airings, and at least two.
   The figure that's called out is the median of its own overruns.
 - However the lines were matched, a segment is never called out for more mornings than had a line
-  of its name that was too long for it. So one bad morning is never a habit.
+  of its name that would overrun it. So one bad morning is never a habit.
 - A segment's usual lateness is the median over its airings.
 - A morning counts for every planned hour in which it was on air at half past.
 

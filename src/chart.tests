@@ -32,6 +32,11 @@ test "a face with a morning on it has that morning's date, and the drift" {
 
 type Extra = Int where -100 <= it <= 100
 
+// What a quarter added, once it had used up any time that the show had in hand.
+fn added(extras: [Extra], at: Int) -> Int {
+  extras[at] + min(extras[..at].sum(extra => Int(extra)), 0)
+}
+
 // Two hours of four quarters air on three mornings, and each quarter runs long or short.
 test "red arcs and callouts mark what each segment added, and nothing else" (
   extras: [[Extra; 8]; 3],
@@ -52,7 +57,7 @@ test "red arcs and callouts mark what each segment added, and nothing else" (
     var brackets = List<(Int, Int)>()
     for quarter in 0..4 {
       at = 4 * hour + quarter
-      long = extras.map(morning => Int(morning[at])).filter(extra => extra > 15).sorted()
+      long = extras.map(morning => added(morning, at)).filter(extra => extra > 15).sorted()
       if long.size < 2 { continue }
       brackets.push((900 * quarter, 900))
       typical = long[long.size - 2]
@@ -74,9 +79,10 @@ fn check_red_arcs(panel: Str, hour: Int, extras: [[Extra; 8]]) {
     var red = List<(Int, Int)>(), end = -3600 * hour
     for at, extra in extras[day] {
       end += 900 + extra
-      if extra <= 15 { continue }
+      overrun = added(extras[day], at)
+      if overrun <= 15 { continue }
       for lap in 0..if at / 4 == hour { 2 } else { 1 } {
-        (from, to) = (max(end - extra - 3600 * lap, 0), min(end - 3600 * lap, 3600))
+        (from, to) = (max(end - overrun - 3600 * lap, 0), min(end - 3600 * lap, 3600))
         if from < to { red.push((from, to - from)) }
       }
     }

@@ -8,19 +8,25 @@ pub fn late_start(slot: Slot, entry: Entry) -> Int { entry.start - slot.start }
 
 pub fn late_end(slot: Slot, entry: Entry) -> Int { entry.end() - slot.end() }
 
-// How much longer than planned a segment ran, or 0 if that's within the tolerance.
+// How far a segment ran past its planned length, or 0 if that's within the tolerance. Time before
+// its planned start is free, so that a filler can take up the slack.
 pub fn overrun(slot: Slot, entry: Entry, tolerance: Seconds) -> Int {
-  claim result == if ran_long(slot, entry, tolerance) { entry.length - slot.length } else { 0 }
+  claim result == if ran_long(slot, entry, tolerance) { time_added(slot, entry) } else { 0 }
 
   // A segment that hands on no more lateness than it was handed isn't blamed.
   claim if late_end(slot, entry) <= late_start(slot, entry) { result == 0 }
 
-  extra = entry.length - slot.length
+  extra = entry.end() - (max(entry.start, slot.start) + slot.length)
   if extra > tolerance { extra } else { 0 }
 }
 
+// The lateness that a segment handed on, less any that it was handed.
+pub spec fn time_added(slot: Slot, entry: Entry) -> Int {
+  entry.start + entry.length - slot.start - slot.length - max(entry.start - slot.start, 0)
+}
+
 pub spec fn ran_long(slot: Slot, entry: Entry, tolerance: Int) -> Bool {
-  entry.length > slot.length + tolerance
+  time_added(slot, entry) > tolerance
 }
 
 // The segment both ran this much too long, and ended this much too late.
@@ -28,8 +34,8 @@ pub spec fn really_added(slot: Slot, entry: Entry, seconds: Int) -> Bool {
   entry.length >= slot.length + seconds and entry.end() >= slot.end() + seconds
 }
 
-pub proof fn start_is_ignored(slot: Slot, on_time: Entry, late: Entry, tolerance: Seconds) {
-  require on_time.length == late.length
+pub proof fn late_start_is_ignored(slot: Slot, on_time: Entry, late: Entry, tolerance: Seconds) {
+  require on_time.length == late.length, on_time.start == slot.start, late.start >= slot.start
   claim overrun(slot, on_time, tolerance) == overrun(slot, late, tolerance)
 }
 
@@ -42,8 +48,7 @@ pub fn habit(slot: Slot, airings: [Entry], tolerance: Seconds) -> Habit? {
 
   // The figure that's called out is one by which the segment itself really ran long.
   claim if result is some(found) {
-    found.typical > tolerance
-      and any entry in airings { entry.length == slot.length + found.typical }
+    found.typical > tolerance and any entry in airings { time_added(slot, entry) == found.typical }
   }
 
   long = airings.filter(entry => overrun(slot, entry, tolerance) > 0)
@@ -59,7 +64,7 @@ pub spec fn is_habit_of(verdict: Habit?, slot: Slot, airings: [Entry], tolerance
   found = verdict else return not is_habitual
   is_habitual
     and found.mornings == long.size
-    and is_median(found.typical, long.map(entry => entry.length - slot.length))
+    and is_median(found.typical, long.map(entry => time_added(slot, entry)))
 }
 
 // Of two in the middle it takes the lower, so that one bad morning out of two doesn't set it.

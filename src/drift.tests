@@ -20,10 +20,15 @@ test "the tolerance itself isn't an overrun" {
   expect habit_of([616, 616]) == Habit { mornings: 2, typical: 16 }
 }
 
-test "starting late or early makes no difference" {
-  late = each(-300, 300)
-  expect habit_of([600, 600, 600], late) is none
-  expect habit_of([640, 640, 640], late) == Habit { mornings: 3, typical: 40 }
+test "starting late makes no difference" {
+  expect habit_of([600, 600, 600], late: 300) is none
+  expect habit_of([640, 640, 640], late: 300) == Habit { mornings: 3, typical: 40 }
+}
+
+test "time before the planned start is free, and the tolerance comes on top of it" {
+  length = each(600, 640, 900, 915)
+  expect habit_of([length, length, length], late: -300) is none
+  expect habit_of([916, 916, 916], late: -300) == Habit { mornings: 3, typical: 16 }
 }
 
 expect median([5, -20, 9]) == 5

@@ -123,7 +123,16 @@ pub fn review_show(hours: [Hour], mornings: [Morning], tolerance: Seconds) -> Li
     long_airings_were_logged(slot, whole_mornings, mornings, tolerance)
   }
 
-  hours.map(hour => review_hour(hour, whole_mornings, tolerance))
+  reviews = hours.map(hour => review_hour(hour, whole_mornings, tolerance))
+  prove every review in reviews {
+    every ring in review.rings {
+      is_fair(ring, tolerance) and any morning in mornings { is_from(ring, morning) }
+    }
+  } by {
+    parts_stay_fair(review.rings, whole_mornings, mornings, tolerance)
+  }
+
+  reviews
 }
 
 spec fn has_long_namesake(morning: Morning, slot: Slot, tolerance: Int) -> Bool {
@@ -144,14 +153,14 @@ spec fn is_from(ring: Ring, morning: Morning) -> Bool {
   ring.date == morning.date and every item in ring.items { morning.entries.has(item.entry) }
 }
 
-// Each item's slot has its name, and its overrun comes from their two lengths alone.
+// Each item's slot has its name, and its overrun is just the time that it added.
 spec fn is_fair(ring: Ring, tolerance: Int) -> Bool {
   every item in ring.items {
     if item.slot is some(slot) {
       item.entry.name.key == slot.segment.name.key
         and item.overrun
           == if drift.ran_long(slot, item.entry, tolerance) {
-            item.entry.length - slot.length
+            drift.time_added(slot, item.entry)
           } else {
             0
           }

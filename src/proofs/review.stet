@@ -25,3 +25,15 @@ proof fn parts_keep_airings(hour: Hour, slot: Slot, mornings: [Ring]) {
     parts_keep_airings(hour, slot, mornings[..mornings.size - 1])
   }
 }
+
+proof fn parts_stay_fair(parts: [Ring], rings: [Ring], mornings: [Morning], tolerance: Int) {
+  require rings.size == mornings.size
+  require every at, ring in rings { is_fair(ring, tolerance) and is_from(ring, mornings[at]) }
+  require every ring in parts {
+    any whole in rings { is_part_of(ring, whole) }
+  }
+
+  claim every ring in parts {
+    is_fair(ring, tolerance) and any morning in mornings { is_from(ring, morning) }
+  }
+}
