@@ -21,8 +21,6 @@
   an hour late. Each of these can blame a shorter namesake.
 - **Should a segment's rows be added up?** They aren't, so three 4:00 songs that are each logged as
   "Music" in a 6:13 segment show as two unplanned rows, and never as an overrun.
-- **Does a log that stops early mean that the rest was dropped?** The rest of its hour is listed as
-  "didn't air". It could be "not logged".
 
 ## Rules that must always hold
 1. The planned ring totals exactly 3,600 seconds, with no gap and no overlap.
@@ -34,6 +32,8 @@
 6. One bad morning is never called a habit.
 7. A line of a log stands for at most one planned segment, and only for one of its own name.
 8. A segment that ends by its planned end has no overrun.
+9. In each hour that a morning counts for, every segment is exactly one of aired, "didn't air" and
+   "not logged".
 
 ## Other rules
 - An hour is also impossible if it would leave dead air, or if its fixed starts are out of order.

@@ -9,8 +9,8 @@ against that plan, and draws each hour as a clock face in SVG.
     tmp/showclock examples/plan.csv --title "Good Morning Lagos" > tmp/plan.svg
 
 Give it any number of logs, or none to see just the plan. `--text` gives the same findings as a
-table, and lists what was dropped or unplanned. `--tolerance 30` lets a segment run 30 seconds long
-before that counts as an overrun, in place of 15.
+table, and lists what was dropped, not logged or unplanned. `--tolerance 30` lets a segment run 30
+seconds long before that counts as an overrun, in place of 15.
 
 It exits with 1 if an hour is impossible, 2 for a bad file or option, and 3 if it can't write.
 
@@ -27,6 +27,12 @@ From the center outward:
 **An overrun** is how far a segment ends past its planned length, counted from the later of its real
 and planned starts. So a late start isn't held against it, and time before its planned start is
 free. It counts, in full, only if it's more than the tolerance.
+
+**A segment with no row** is "not logged" if it's planned to start at or after the latest end of the
+morning's rows, and nothing planned after it aired. So is one that's planned to end by the time the
+first row starts, if nothing planned before it aired. Any other "didn't air". Rows of 0:00 don't
+count toward those two times, but a segment with one of its name at most 5:00 from its planned
+start was skipped, and "didn't air".
 
 ## The plan
 A CSV file with a row for each segment, in running order.

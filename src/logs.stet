@@ -7,11 +7,17 @@ pub data Entry { name: Name, start: TimeOfDay, length: Length }
 
 pub fn Entry.end(self) -> Int { @start + @length }
 
+// Playout systems log an item that was skipped with a length of 0:00.
+pub data Skip { name: Name, start: TimeOfDay }
+
 // `entries` are in the order that they aired.
-pub data Morning { date: time.Date, entries: List<Entry> }
+pub data Morning { date: time.Date, entries: List<Entry>, skips: List<Skip> = [] }
+
+// One date's rows, in the order that they were read.
+type Logged { entries: List<Entry> = [], skips: List<Skip> = [] }
 
 // Gathers any number of logs. One may hold several mornings, or just a part of one.
-pub type Logbook { by_date: Map<time.Date, List<Entry>>, seen: Set<(time.Date, Int, Text)> }
+pub type Logbook { by_date: Map<time.Date, Logged>, seen: Set<(time.Date, Int, Text)> }
 
 pub fn Logbook.new() -> Logbook { Logbook { by_date: Map(), seen: Set() } }
 
@@ -31,15 +37,17 @@ fn Logbook.add_row(edit self, row: Row) {
   seconds = times.parse_seconds(row.get("length"))
     else fail row.expected("length", "minutes and seconds such as 4:30")
   name = row.segment_name()
-  edit entries = @by_date.get_or_insert(date, [])
+  edit rows = @by_date.get_or_insert(date, Logged {})
+  length = Length.of(seconds) else {
+    rows.skips.push(Skip { name, start })
+    return
+  }
 
-  // Playout systems log an item that was skipped with a length of 0:00.
-  length = Length.of(seconds) else return
   if not @seen.add((date, start, name.key)) {
     fail row.error("{name.text} at {times.clock(start)} on {date} is logged twice")
   }
 
-  entries.push(Entry { name, start, length })
+  rows.entries.push(Entry { name, start, length })
 }
 
 // The mornings run from earliest to latest, with no date twice, and so do the entries of each.
@@ -55,10 +63,16 @@ pub spec fn are_in_order(mornings: [Morning]) -> Bool {
 pub fn Logbook.mornings(self) -> List<Morning> {
   claim are_in_order(result) and result.size == @by_date.size
   claim every morning in result {
-    @by_date.get(morning.date) is some(logged) and is_permutation(morning.entries, logged)
+    @by_date.get(morning.date) is some(logged)
+      and is_permutation(morning.entries, logged.entries)
+      and morning.skips == logged.skips
   }
 
   @by_date
-    .map((date, entries) => Morning { date, entries: entries.sorted_by(entry => entry.start) })
+    .map((date, rows) => Morning {
+      date,
+      entries: rows.entries.sorted_by(entry => entry.start),
+      skips: rows.skips,
+    })
     .sorted_by(morning => morning.date)
 }

@@ -56,9 +56,13 @@ fn segment_table(review: Review) -> Text {
 fn remarks(review: Review, ring: Ring) -> List<Text> {
   var found = List<Text>()
   for slot in review.hour.slots {
-    if ring.airing(slot) is none {
-      found.push("didn't air: {slot.segment.name.text}, planned for {times.clock(slot.start)}")
+    verdict = match ring.fate(slot) {
+      :aired => continue
+      :dropped => "didn't air"
+      :not_logged => "not logged"
     }
+
+    found.push("{verdict}: {slot.segment.name.text}, planned for {times.clock(slot.start)}")
   }
 
   for item in ring.items {

@@ -48,8 +48,8 @@ test "a segment is said not to have aired just when the log shows that" (traces:
 
   var expected = List<Text>()
   for at, slot in hour.slots {
-    // A morning on which nothing aired counts for no hour.
-    if traces[at] is :aired(_, _) or aired.is_empty() { continue }
+    // A morning doesn't count for an hour that was over before anything aired.
+    if traces[at] is :aired(_, _) or aired.all(row => row.start >= hour.end()) { continue }
     is_after = aired.all(row => row.start + row.length <= slot.start)
       and traces[at..].all(later => later is not :aired(_, _))
     is_before = aired.all(row => slot.end() <= row.start)

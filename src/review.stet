@@ -2,6 +2,7 @@
 part proofs/review
 
 import time
+import ./coverage { Coverage }
 import ./drift { Habit }
 import ./logs { Entry, Morning }
 import ./matching
@@ -20,7 +21,11 @@ pub type Review {
 pub data History { slot: Slot, airings: List<Entry>, habit: Habit? }
 
 // One morning of one hour: the hour's own entries, and any others that were on air during it.
-pub data Ring { date: time.Date, items: List<Item> }
+// `coverage` is the whole morning's.
+pub data Ring { date: time.Date, items: List<Item>, coverage: Coverage }
+
+// What became of a planned segment on one morning.
+pub type Fate = aired | dropped | not_logged
 
 // `slot` is none for an entry that isn't in the plan, and then `overrun` is 0.
 pub data Item { entry: Entry, slot: Slot?, overrun: Int }
@@ -110,6 +115,13 @@ pub fn review_show(hours: [Hour], mornings: [Morning], tolerance: Seconds) -> Li
     }
   }
 
+  // What a ring calls "not logged" is judged by its whole morning, and not by that hour alone.
+  claim every review in result {
+    every ring in review.rings {
+      any whole in matched { is_part_of(ring, whole) }
+    }
+  }
+
   slots = hours.flat_map(hour => copy hour.slots)
   whole_mornings = mornings.map(morning => match_morning(slots, morning, tolerance))
   prove every at, ring in whole_mornings {
@@ -151,6 +163,13 @@ spec fn entries_in(slot: Slot, rings: [Ring]) -> [Entry] {
 
 spec fn is_from(ring: Ring, morning: Morning) -> Bool {
   ring.date == morning.date and every item in ring.items { morning.entries.has(item.entry) }
+}
+
+spec fn has_own_coverage(ring: Ring, morning: Morning) -> Bool {
+  aired = ring.items.filter_map(item => item.slot)
+  every slot: Slot {
+    ring.coverage.includes(slot) == not coverage.is_unlogged(slot, morning, aired)
+  }
 }
 
 // Each item's slot has its name, and its overrun is just the time that it added.
@@ -207,12 +226,14 @@ fn review_hour(hour: Hour, whole_mornings: [Ring], tolerance: Seconds) -> Review
 }
 
 spec fn is_part_of(ring: Ring, whole: Ring) -> Bool {
-  ring.date == whole.date and every item in ring.items { whole.items.has(item) }
+  ring.date == whole.date
+    and ring.coverage == whole.coverage
+    and every item in ring.items { whole.items.has(item) }
 }
 
 fn match_morning(slots: [Slot], morning: Morning, tolerance: Seconds) -> Ring {
   claim result.date == morning.date and result.items.map(item => item.entry) == morning.entries
-  claim is_fair(result, tolerance)
+  claim is_fair(result, tolerance) and has_own_coverage(result, morning)
 
   // An item has the slot that the matching gave its entry, and no other.
   spec aired_as = matching.match_entries(slots, morning.entries)
@@ -229,7 +250,11 @@ fn match_morning(slots: [Slot], morning: Morning, tolerance: Seconds) -> Ring {
     item.overrun = drift.overrun(slots[at], item.entry, tolerance)
   }
 
-  Ring { date: morning.date, items }
+  Ring {
+    date: morning.date,
+    items,
+    coverage: Coverage(morning, items.filter_map(item => item.slot)),
+  }
 }
 
 fn part_in(hour: Hour, morning: Ring) -> Ring? {
@@ -248,7 +273,7 @@ fn part_in(hour: Hour, morning: Ring) -> Ring? {
     item.belongs_to(hour) or (item.entry.start < hour.end() and item.entry.end() > hour.start())
   })
 
-  Ring { date: morning.date, items }
+  Ring { date: morning.date, items, coverage: morning.coverage }
 }
 
 fn is_on_at_half_past(entry: Entry, hour: Hour) -> Bool {
@@ -261,6 +286,14 @@ pub fn Ring.airing(self, slot: Slot) -> Entry? {
     item => item.slot is some(own) and own.start == slot.start and own == slot
   )
   item.entry
+}
+
+pub fn Ring.fate(self, slot: Slot) -> Fate {
+  claim (result is :aired) == (entry_in(slot, self) is not none)
+  claim result is :aired or (result is :dropped) == @coverage.includes(slot)
+
+  if @airing(slot) is not none { return :aired }
+  if @coverage.includes(slot) { :dropped } else { :not_logged }
 }
 
 fn history(slot: Slot, rings: [Ring], tolerance: Seconds) -> History {
