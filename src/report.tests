@@ -1,5 +1,5 @@
 import ./logs { Logbook }
-import ./samples { hour_of }
+import ./samples { hour_of, seven }
 import ./schedule { Hour, Slot }
 
 type Row { name: Text, start: Int, length: Int }
@@ -60,4 +60,34 @@ test "a segment is said not to have aired just when the log shows that" (traces:
   }
 
   expect remarks_on([hour], aired + skipped) == expected
+}
+
+type NearSeven = Int where 8 <= it < 16
+
+// Two hours have a segment every five minutes, and all but one of them air on time.
+test "a segment that airs within 15:00 of its time is found, in whichever hour" (
+  from: NearSeven,
+  shifts: [Shift; 2],
+  is_logged_as_skipped: Bool,
+) {
+  names = List.filled_by(24, at => "Segment {at}")
+  parts = names.map(name => (name[..], 300))
+  hours = [hour_of(6, parts[..12]), hour_of(7, parts[12..])]
+  slots = hours.flat_map(hour => copy hour.slots)
+  (name, due) = (names[from], slots[from].start)
+  start = due + shifts.sum(shift => shift.seconds())
+  var rows = slots.map(slot => Row { name: slot.segment.name.text, start: slot.start, length: 300 })
+  rows[from].start = start
+  if is_logged_as_skipped { rows.push(Row { name, start: due, length: 0 }) }
+
+  // Further off, it's still found until it passes a segment of the other hour.
+  has_crossed = due < seven < start or start + 300 < seven <= due
+  if has_crossed and (start - due).abs() > 900 {
+    expect remarks_on(hours, rows) == [
+      missing("didn't air", slots[from]),
+      "not in the plan: {name}, 5:00 from {times.clock(start)}",
+    ]
+  } else {
+    expect remarks_on(hours, rows) == []
+  }
 }
