@@ -61,6 +61,9 @@
   late segment whose name has aired less often than was planned. What's unplanned there isn't listed.
 - A morning counts for an hour if it aired one of its segments, began something unplanned in it, or
   was on air at half past. If it counts for none, a warning says so.
+- A segment that moved to a neighboring hour is an airing like any other. It doesn't make the
+  morning count for the hour that it moved to. It can turn a "not logged" into a "didn't air", which
+  may then be found to have moved too.
 - A log row of length 0:00 didn't air. Rows may overlap, but the same name at the same date and
   time is refused. A morning is one calendar date, in the same local time as the plan.
 - "Usual" lateness and a callout's figure are medians, and the lower of two in the middle. A

@@ -34,6 +34,10 @@ first row starts, if nothing planned before it aired. Any other "didn't air". Ro
 count toward those two times, but a segment with one of its name at most 5:00 from its planned
 start was skipped, and "didn't air".
 
+**A segment that moved to a neighboring hour,** like a break that's held for the news, counts for
+its planned hour. A "didn't air" and a "not in the plan" of one name are joined in this way if their
+starts are at most 15:00 apart, and each is the only remark of its sort for that name in its hour.
+
 ## The plan
 A CSV file with a row for each segment, in running order.
 

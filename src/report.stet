@@ -66,7 +66,7 @@ fn remarks(review: Review, ring: Ring) -> List<Text> {
   }
 
   for item in ring.items {
-    if item.slot is none and item.belongs_to(review.hour) {
+    if item.is_unplanned_in(review.hour) {
       entry = item.entry
       found.push(
         "not in the plan: {entry.name.text}, {times.minutes(entry.length)} from {times.clock(entry.start)}"

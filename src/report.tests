@@ -1,5 +1,5 @@
 import ./logs { Logbook }
-import ./samples { hour_of, seven }
+import ./samples { back_to_back, hour_of, seven, six }
 import ./schedule { Hour, Slot }
 
 type Row { name: Text, start: Int, length: Int }
@@ -83,11 +83,68 @@ test "a segment that airs within 15:00 of its time is found, in whichever hour" 
   // Further off, it's still found until it passes a segment of the other hour.
   has_crossed = due < seven < start or start + 300 < seven <= due
   if has_crossed and (start - due).abs() > 900 {
-    expect remarks_on(hours, rows) == [
-      missing("didn't air", slots[from]),
-      "not in the plan: {name}, 5:00 from {times.clock(start)}",
-    ]
+    dropped = missing("didn't air", slots[from])
+    unplanned = "not in the plan: {name}, 5:00 from {times.clock(start)}"
+    in_order = if due < start { [dropped, unplanned] } else { [unplanned, dropped] }
+    expect remarks_on(hours, rows) == in_order
   } else {
     expect remarks_on(hours, rows) == []
   }
+}
+
+fn rows_from(start: Int, parts: [(Str, Int)]) -> List<Row> {
+  back_to_back(start, parts)
+    .map(entry => Row { name: entry.name.text, start: entry.start, length: entry.length })
+}
+
+const closing: [(Str, Int)] = [("Traffic", 60), ("Sports", 60), ("Weather", 60)]
+const opening: [(Str, Int)] = [("News", 60), ("Papers", 60), ("Markets", 60)]
+
+// Calls, `before` and `closing` fill the 06:00 hour, and `opening`, `after` and Music the next.
+fn around_seven(before: [(Str, Int)], after: [(Str, Int)]) -> List<Hour> {
+  [
+    hour_of(6, [("Calls", 3420 - before.sum(part => part.1))] + before + closing),
+    hour_of(7, opening + after + [("Music", 3420 - after.sum(part => part.1))]),
+  ]
+}
+
+test "a held break isn't guessed at if two of its name didn't air" {
+  hours = around_seven([("Ads", 60), ("Guest", 1800), ("Ads", 60)], [])
+  aired = [("Calls", 1620), ("Guest", 1800)] + closing + opening + [("Ads", 60), ("Music", 3360)]
+  expect remarks_on(hours, rows_from(six, aired)) == [
+    "didn't air: Ads, planned for 06:25:00",
+    "didn't air: Ads, planned for 06:56:00",
+    "not in the plan: Ads, 1:00 from 07:03:00",
+  ]
+
+  // One that's not logged is no rival.
+  expect remarks_on(hours, rows_from(six + 1620, aired[1..]))
+    == ["not logged: Calls, planned for 06:00:00", "not logged: Ads, planned for 06:25:00"]
+}
+
+test "a segment that's not logged is never taken to have moved" {
+  rows = rows_from(seven - 180, closing + opening + [("Ads", 60), ("Music", 3360)])
+  expect remarks_on(around_seven([("Ads", 60)], []), rows) == [
+    "not logged: Calls, planned for 06:00:00",
+    "not logged: Ads, planned for 06:56:00",
+    "not in the plan: Ads, 1:00 from 07:03:00",
+  ]
+}
+
+test "once a skipped segment turns up, the log speaks for what was planned after it" {
+  hours = around_seven([("Ads", 60), ("Promo", 60), ("Quiz", 60)], [])
+  rows = [Row { name: "Ads", start: seven - 360, length: 0 }]
+    + rows_from(seven - 180, closing + opening + [("Ads", 60), ("Promo", 60), ("Music", 3300)])
+  expect remarks_on(hours, rows)
+    == ["not logged: Calls, planned for 06:00:00", "didn't air: Quiz, planned for 06:56:00"]
+}
+
+test "two segments may swap hours" {
+  aired = [("Calls", 3360), ("Promo", 60)] + closing + opening + [("Ads", 60), ("Music", 3360)]
+  expect remarks_on(around_seven([("Ads", 60)], [("Promo", 60)]), rows_from(six, aired)) == []
+}
+
+test "a log that ends with a held break says nothing of the hour that it aired in" {
+  aired = [("Calls", 3420)] + closing + [("Ads", 60)]
+  expect remarks_on(around_seven([("Ads", 60)], []), rows_from(six, aired)) == []
 }

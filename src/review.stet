@@ -1,5 +1,5 @@
 // Sets every morning beside the plan, an hour at a time. The report and the chart both show this.
-part proofs/review
+part crossings, proofs/review
 
 import time
 import ./coverage { Coverage }
@@ -36,6 +36,8 @@ pub fn Item.belongs_to(self, hour: Hour) -> Bool {
   hour.start() <= start < hour.end()
 }
 
+pub fn Item.is_unplanned_in(self, hour: Hour) -> Bool { @slot is none and @belongs_to(hour) }
+
 // The median lateness of a segment's start and of its end, if it ever aired.
 pub fn History.usual_lateness(self) -> (Int, Int)? {
   claim (result is none) == @airings.is_empty()
@@ -63,7 +65,7 @@ pub fn review_show(hours: [Hour], mornings: [Morning], tolerance: Seconds) -> Li
 
   // Every entry that was matched to a segment counts for it.
   spec planned = hours.flat_map(hour => copy hour.slots)
-  spec matched = mornings.map(morning => match_morning(planned, morning, tolerance))
+  spec matched = mornings.map(morning => read_morning(hours, planned, morning, tolerance))
   claim every review in result {
     every segment in review.segments { segment.airings == entries_in(segment.slot, matched) }
   }
@@ -123,7 +125,7 @@ pub fn review_show(hours: [Hour], mornings: [Morning], tolerance: Seconds) -> Li
   }
 
   slots = hours.flat_map(hour => copy hour.slots)
-  whole_mornings = mornings.map(morning => match_morning(slots, morning, tolerance))
+  whole_mornings = mornings.map(morning => read_morning(hours, slots, morning, tolerance))
   prove every at, ring in whole_mornings {
     is_fair(ring, tolerance) and is_from(ring, mornings[at])
   }
@@ -231,9 +233,23 @@ spec fn is_part_of(ring: Ring, whole: Ring) -> Bool {
     and every item in ring.items { whole.items.has(item) }
 }
 
+// A ring of all the morning's entries.
+spec fn is_reading_of(ring: Ring, morning: Morning, tolerance: Int) -> Bool {
+  ring.date == morning.date
+    and ring.items.map(item => item.entry) == morning.entries
+    and is_fair(ring, tolerance)
+    and has_own_coverage(ring, morning)
+}
+
+// `slots` are those of all the `hours`.
+fn read_morning(hours: [Hour], slots: [Slot], morning: Morning, tolerance: Seconds) -> Ring {
+  claim is_reading_of(result, morning, tolerance)
+
+  match_crossings(hours, morning, match_morning(slots, morning, tolerance), tolerance)
+}
+
 fn match_morning(slots: [Slot], morning: Morning, tolerance: Seconds) -> Ring {
-  claim result.date == morning.date and result.items.map(item => item.entry) == morning.entries
-  claim is_fair(result, tolerance) and has_own_coverage(result, morning)
+  claim is_reading_of(result, morning, tolerance)
 
   // An item has the slot that the matching gave its entry, and no other.
   spec aired_as = matching.match_entries(slots, morning.entries)
@@ -250,11 +266,12 @@ fn match_morning(slots: [Slot], morning: Morning, tolerance: Seconds) -> Ring {
     item.overrun = drift.overrun(slots[at], item.entry, tolerance)
   }
 
-  Ring {
-    date: morning.date,
-    items,
-    coverage: Coverage(morning, items.filter_map(item => item.slot)),
-  }
+  whole_ring(morning, items)
+}
+
+fn whole_ring(morning: Morning, take items: List<Item>) -> Ring {
+  aired = items.filter_map(item => item.slot)
+  Ring { date: morning.date, items, coverage: Coverage(morning, aired) }
 }
 
 fn part_in(hour: Hour, morning: Ring) -> Ring? {
@@ -265,15 +282,16 @@ fn part_in(hour: Hour, morning: Ring) -> Ring? {
 
   claim if morning.items.any(item => is_on_at_half_past(item.entry, hour)) { result is not none }
 
-  if not morning.items.any(item => item.belongs_to(hour) or is_on_at_half_past(item.entry, hour)) {
-    return none
-  }
-
+  if not morning.counts_for(hour) { return none }
   items = morning.items.filter(item => {
     item.belongs_to(hour) or (item.entry.start < hour.end() and item.entry.end() > hour.start())
   })
 
   Ring { date: morning.date, items, coverage: morning.coverage }
+}
+
+fn Ring.counts_for(self, hour: Hour) -> Bool {
+  @items.any(item => item.belongs_to(hour) or is_on_at_half_past(item.entry, hour))
 }
 
 fn is_on_at_half_past(entry: Entry, hour: Hour) -> Bool {

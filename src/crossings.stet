@@ -1,0 +1,63 @@
+// Finds the segments that moved to a neighboring hour, as a break does when it's held for the news.
+// It works on what the matching left over, which would otherwise be listed as two remarks.
+part of review
+
+const furthest_crossing = 15 * 60
+
+fn match_crossings(hours: [Hour], morning: Morning, matched: Ring, tolerance: Seconds) -> Ring {
+  proved require is_reading_of(matched, morning, tolerance)
+  claim is_reading_of(result, morning, tolerance) and only_adds_crossings(matched, result)
+
+  // No pair of remarks is left that could have been joined.
+  claim every item in result.items { crossed_from(hours, result, item) is none }
+
+  // A skipped segment that turns up widens the coverage, so a neighbor that was "not logged" may
+  // now be dropped, and have a crossing of its own. Each round leaves fewer items unplanned.
+  var ring = matched
+  while ring.items.any(item => crossed_from(hours, ring, item) is not none) {
+    invariant is_reading_of(ring, morning, tolerance) and only_adds_crossings(matched, ring)
+
+    ring = whole_ring(morning, ring.items.map(item => {
+      slot = crossed_from(hours, ring, item) else return item
+      Item { ..item, slot, overrun: drift.overrun(slot, item.entry, tolerance) }
+    }))
+  }
+
+  ring
+}
+
+// No match is undone, and a new one is with a free slot, whose start is at most 15:00 away.
+spec fn only_adds_crossings(before: Ring, after: Ring) -> Bool {
+  after.items.size == before.items.size and every at, item in after.items {
+    item == before.items[at]
+      or (before.items[at].slot is none
+        and item.slot is some(slot)
+        and entry_in(slot, before) is none
+        and -900 <= item.entry.start - slot.start <= 900)
+  }
+}
+
+// Returns the slot that an unplanned item moved from, if that takes no guessing.
+fn crossed_from(hours: [Hour], ring: Ring, item: Item) -> Slot? {
+  claim if result is some(slot) {
+    item.slot is none
+      and ring.fate(slot) is :dropped
+      and item.entry.name.key == slot.segment.name.key
+      and -900 <= item.entry.start - slot.start <= 900
+      and (item.entry.start / 3600 - slot.start / 3600).abs() == 1
+  }
+
+  entry = item.entry
+  aired_in = try hours.first_where(hour => item.is_unplanned_in(hour))
+  nearer_neighbor = aired_in.number + if entry.start % times.hour < times.hour / 2 { -1 } else { 1 }
+  planned_in = try hours.first_where(hour => hour.number == nearer_neighbor)
+  [slot] = planned_in.slots.filter(
+    slot => slot.segment.name.key == entry.name.key and ring.fate(slot) is :dropped
+  ) else return none
+
+  if drift.late_start(slot, entry).abs() > furthest_crossing { return none }
+  unplanned = ring.items.count(
+    other => other.is_unplanned_in(aired_in) and other.entry.name.key == entry.name.key
+  )
+  if unplanned == 1 and ring.counts_for(planned_in) { slot } else { none }
+}
