@@ -61,3 +61,11 @@ fn crossed_from(hours: [Hour], ring: Ring, item: Item) -> Slot? {
   )
   if unplanned == 1 and ring.counts_for(planned_in) { slot } else { none }
 }
+
+// Two items never take the same slot, which would hide one of them.
+pub proof fn crossings_are_distinct(hours: [Hour], ring: Ring, first: Size, second: Size) {
+  require first < second < ring.items.size
+  claim if crossed_from(hours, ring, ring.items[first]) is some(slot) {
+    crossed_from(hours, ring, ring.items[second]) != slot
+  }
+}
