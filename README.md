@@ -68,6 +68,20 @@ morning or many.
     2026-12-14,06:00:00,5:40,World News
     2026-12-14,06:05:40,25:00,Music
 
+## Limits
+- **Repeated names can be mistaken for each other when one is dropped or moved.** That can hide an
+  overrun, or blame the wrong one. Give each its own name in the plan and the logs, such as "Ads 1"
+  and "Ads 2".
+- **A show that's 30 minutes early, or about an hour late, may not be followed.** Leave that morning
+  out, or run it against a copy of the plan with that day's times.
+- **The next show's rows can pass for dropped closing segments.** End the log with your own show, or
+  give the closing segments names that the next show doesn't use.
+- **An unplanned item of a minute or more after the last hour ends the show,** so what a late show
+  airs after it is missed. Take that row out of the log.
+- **A segment needs to be logged in one row.** Rows aren't added up: one is matched, and the others
+  are "not in the plan". If songs or spots are logged singly, merge them into a row with the first
+  one's start and their total length.
+
 ## What's proved, and what's tested
 Proved, for every hour as it was read from the plan:
 - A fitted hour totals exactly 3,600 seconds, with every segment in its order and no gap or overlap.
@@ -90,7 +104,7 @@ Proved, for the logs as they were read, of the findings that the report and the 
 - A morning counts for every planned hour in which it was on air at half past.
 
 The proofs don't say that a line is matched at all, or to which of several segments of its name. A
-wrong choice could still show as an overrun, and NOTES.md says where a log leaves it open. That
+wrong choice could still show as an overrun, and the limits above say where that may happen. That
 choice is only tested: against a search of every pairing, and on generated shows with a long
 hold-up, a power cut or a special, lateness that builds up, jingles, and segments that were dropped,
 cut short or out of order.
