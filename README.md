@@ -102,12 +102,17 @@ Proved, for the logs as they were read, of the findings that the report and the 
   of its name that would overrun it. So one bad morning is never a habit.
 - A segment's usual lateness is the median over its airings.
 - A morning counts for every planned hour in which it was on air at half past.
+- In each hour that a morning counts for, a segment is exactly one of aired, "didn't air" and "not
+  logged". It aired if a line was matched to it, and otherwise it's as "What counts" says.
+- A move to a neighboring hour undoes no match. It joins one unmatched line to a segment of its name
+  that would be "didn't air", and never to one that's "not logged" or more than 15:00 away.
 
 The proofs don't say that a line is matched at all, or to which of several segments of its name. A
-wrong choice could still show as an overrun, and the limits above say where that may happen. That
-choice is only tested: against a search of every pairing, and on generated shows with a long
-hold-up, a power cut or a special, lateness that builds up, jingles, and segments that were dropped,
-cut short or out of order.
+wrong choice could still show as an overrun or a "didn't air", as the limits above say. That choice
+is only tested: against a search of every pairing, and on generated shows with a long hold-up, a
+power cut or a special, lateness that builds up, jingles, and segments that were dropped, cut short
+or out of order. It's also only tested that a move to a neighboring hour is found, and that none is
+guessed at among several remarks of one name.
 
 The drawing is only tested. The plan ring, pins, red arcs and callouts are measured back out of the
 SVG for generated shows, and the drift band and labels are tried on examples. Also only tested are
