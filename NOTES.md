@@ -1,11 +1,9 @@
 # Notes
 
 ## Open questions
-- **Should one 0:00 row skip two namesakes?** If both are planned within 5:00 of it, both "didn't
-  air", as the rule is worded. Rule 7 is taken to be about lines that aired. The row could stand for
-  just the nearer one.
-- **Should "not logged" allow for lateness?** It goes by planned times. So if the example's calls
-  run to 06:45 and the log stops there, the 06:43 Ads "didn't air", though they may have come next.
+- **Should sharing reach into an hour that the morning doesn't count for?** It does, unless the
+  namesake is "not logged" by README.md's rule. So if a log ends with songs that run from 06:54 to
+  07:06, the 07:05 Music may take one. The morning then counts for 07:00, whose news "didn't air".
 
 ## Rules that must always hold
 1. The planned ring totals exactly 3,600 seconds, with no gap and no overlap.
@@ -13,12 +11,15 @@
 3. No segment is squeezed below its minimum, or stretched past its maximum.
 4. An impossible hour is reported, and an hour that can be fitted is never called impossible.
 5. A late start inherited from an earlier segment is never counted as an overrun: a segment is
-   never blamed for more than it ran beyond its planned length.
+   never blamed for more than it ran beyond its planned length, however many rows it has.
 6. One bad morning is never called a habit.
-7. A line of a log stands for at most one planned segment, and only for one of its own name.
+7. A line of a log stands for at most one planned segment, and only for one of its own name. With
+   `--playout`, that's the name that it was given.
 8. A segment that ends by its planned end has no overrun.
 9. In each hour that a morning counts for, every segment is exactly one of aired, "didn't air" and
    "not logged".
+10. Every row that aired, except a jingle, is in exactly one airing.
+11. Sharing never leaves a matched segment unmatched.
 
 ## Other rules
 - An hour is also impossible if it would leave dead air, or if its fixed starts are out of order.
@@ -48,8 +49,22 @@
 - A segment that moved to a neighboring hour is an airing like any other. It doesn't make the
   morning count for the hour that it moved to. It can turn a "not logged" into a "didn't air", which
   may then be found to have moved too.
-- A log row of length 0:00 didn't air. Other rows may overlap, but the same name at the same date
-  and time is refused. A morning is one calendar date, in the same local time as the plan.
+- A log row of length 0:00 didn't air. It skips every namesake that's planned within 5:00 of it.
+  Other rows may overlap, but the same name, as logged, at the same date and time is refused. A
+  morning is one calendar date, in the same local time as the plan.
 - "Usual" lateness and a callout's figure are medians, and the lower of two in the middle. A
   callout's is taken over just the mornings that overran.
 - `--out` refuses to name one of the inputs.
+
+With `--playout`:
+- Only `*` is special in `logged`. A space beside it has to be there, so `MUS *` doesn't match "MUS".
+- A row's new name is spelled as the `--playout` file spells it.
+- Rows that start together are taken in the order of the log files on the command line.
+- An airing's hover text lists its rows even if it has only one.
+- A segment that took rows in one sharing is matched for the later ones. It can turn a "not logged"
+  into a "didn't air", but moves aren't looked for again.
+- A namesake that a 0:00 row skipped can still be free, since that row may be one spot of several.
+- The time between two parts of a shared airing is in neither, so a jingle there is between segments.
+- A jingle of 0:00 skips nothing. A morning of jingles and 0:00 rows gets the warning about jingles,
+  unless every length is 0:00.
+- An hour's jingle arcs share one hover text, which gives their total.
