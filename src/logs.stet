@@ -1,7 +1,7 @@
 // Reads the logs of what aired.
 import time
 import ./sheet { Name, Row }
-import ./times { Length, TimeOfDay }
+import ./times { Length, Span, TimeOfDay }
 
 pub data Entry { name: Name, start: TimeOfDay, length: Length }
 
@@ -10,8 +10,13 @@ pub fn Entry.end(self) -> Int { @start + @length }
 // Playout systems log an item that was skipped with a length of 0:00.
 pub data Skip { name: Name, start: TimeOfDay }
 
-// `entries` are in the order that they aired.
-pub data Morning { date: time.Date, entries: List<Entry>, skips: List<Skip> = [] }
+// `entries` are in the order that they aired. Only `--playout` tells `jingles` apart from them.
+pub data Morning {
+  date: time.Date,
+  entries: List<Entry>,
+  skips: List<Skip> = [],
+  jingles: List<Span> = [],
+}
 
 // One date's rows, in the order that they were read.
 type Logged { entries: List<Entry> = [], skips: List<Skip> = [] }

@@ -5,6 +5,7 @@ import system
 import ./chart
 import ./logs { Logbook, Morning }
 import ./plan
+import ./playout
 import ./report
 import ./review { Review }
 import ./schedule { Hour }
@@ -15,6 +16,7 @@ import ./times
 data Options {
   plan: cli.File,  // CSV with the columns hour, segment, kind, start, length, min and max
   logs: List<cli.File>,  // CSV with the columns date, start, length and segment
+  playout: cli.File?,  // CSV with the columns logged and segment, for logs that list every title
   out: cli.File?,  // save to this file instead of printing
   text: Bool,  // write a text report instead of the chart
   title: Text = "The Breakfast Show Clock",  // the chart's heading
@@ -22,7 +24,11 @@ data Options {
 }
 
 Options is cli.Cli {
-  plan as "PLAN", logs as "LOG", out as "-o --out FILE", tolerance as "--tolerance SECONDS"
+  plan as "PLAN",
+  logs as "LOG",
+  playout as "--playout FILE",
+  out as "-o --out FILE",
+  tolerance as "--tolerance SECONDS"
 }
 
 type Failure = impossible_hours(List<Text>) | bad_input(Text) | write_failed(Text)
@@ -57,16 +63,21 @@ fn fit_hours(drafts: [plan.Draft]) -> List<Hour> {
   hours
 }
 
-fn load_mornings(files: [cli.File]) -> List<Morning> {
+fn load_mornings(options: Options, hours: [Hour]) -> List<Morning> {
   var logbook = Logbook()
-  for file in files { load(file, text => logbook.add(text)) }
-  logbook.mornings()
+  for file in options.logs { load(file, text => logbook.add(text)) }
+  mornings = logbook.mornings()
+  file = options.playout else return mornings
+  names = load(file, text => playout.parse(text, hours))
+  mornings.map(morning => names.interpret(morning))
 }
 
 fn warn_of_unused(mornings: [Morning], reviews: [Review]) {
   for morning in mornings {
-    if morning.entries.is_empty() {
+    if morning.entries.is_empty() and morning.jingles.is_empty() {
       complain("{morning.date} is left out, since every length in its log is 0:00")
+    } else if morning.entries.is_empty() {
+      complain("{morning.date} is left out, since only jingles aired")
     } else if not reviews.any(hour => hour.rings.any(ring => ring.date == morning.date)) {
       complain("{morning.date} is left out, since none of its log is in a planned hour")
     }
@@ -75,7 +86,9 @@ fn warn_of_unused(mornings: [Morning], reviews: [Review]) {
 
 fn refuse_to_overwrite_input(options: Options) {
   out = options.out else return
-  for input in [options.plan] + options.logs {
+  var inputs = [options.plan] + options.logs
+  if options.playout is some(file) { inputs.push(file) }
+  for input in inputs {
     is_same = io.is_same_file(input.path(), out.path()) catch e {
       fail Failure.bad_input("{e.unquoted()}")
     }
@@ -92,7 +105,7 @@ fn run(options: Options) {
 
   refuse_to_overwrite_input(options)
   hours = fit_hours(load(options.plan, text => plan.parse(text)))
-  mornings = load_mornings(options.logs)
+  mornings = load_mornings(options, hours)
   reviews = review.review_show(hours, mornings, options.tolerance)
   warn_of_unused(mornings, reviews)
   output = if options.text { report.render(reviews) } else { chart.render(options.title, reviews) }

@@ -450,3 +450,70 @@ test "a segment may move to the hour before, but not from an hour that doesn't c
     """
   check_report(two_hours, log, stdout)
 }
+
+const busy_hour = """
+  hour,segment,kind,start,length,min,max
+  6,News,news,0:00,5:00,,
+  6,Music,music,,10:00,6:00,
+  6,Ads,ads,,2:00,,
+  6,Traffic,traffic,17:00,2:00,,
+  6,Ads,ads,,2:00,,
+  6,Calls,calls,,15:00,,
+  6,Music,music,,10:00,,
+  6,Link,other,,1:00,,
+  6,Music,music,,7:00,,
+  6,Sports,other,,6:00,,
+  """
+
+fn check_playout(planned: Str, names: Str, log: Str, expected: CommandResult, options: Str = "") {
+  with_tool(() => {
+    write_file("plan.csv", planned)
+    write_file("names.csv", names)
+    write_file("log.csv", log)
+    expect run_command("plan.csv log.csv --playout names.csv --text {options}") == expected
+  })
+}
+
+test "a playout file may only name the plan's segments" with scenarios {
+  check_playout(
+    busy_hour,
+    "logged,segment\nMUS *,music\nCOM *,Adverts\n",
+    "date,start,length,segment\n2027-01-04,06:00:00,5:00,News\n",
+    refused("names.csv, line 3: segment should be in the plan, or blank, but is 'Adverts'"),
+  )
+}
+
+test "the playout file is never overwritten" with scenarios {
+  with_tool(() => {
+    write_file("names.csv", "logged,segment\n")
+    expect run_command("plan.csv --playout names.csv -o ./names.csv")
+      == refused("--out would overwrite names.csv")
+    expect read_file("names.csv") == "logged,segment\n"
+  })
+}
+
+test "a row is logged twice only if its own title is, even a jingle's" with scenarios {
+  with_tool(() => {
+    write_file("names.csv", "logged,segment\nMUS *,Music\nJIN *,\n")
+    for (file, title) in [("a", "MUS Ye"), ("b", "MUS Fall"), ("c", "JIN Sting")] {
+      write_file(file, "date,start,length,segment\n2027-01-04,06:05:00,3:00,{title}\n")
+    }
+
+    expect run_command("plan.csv a b c --playout names.csv").exit_code == 0
+    expect run_command("plan.csv a a --playout names.csv")
+      == refused("a, line 2: MUS Ye at 06:05:00 on 2027-01-04 is logged twice")
+    expect run_command("plan.csv c c --playout names.csv")
+      == refused("c, line 2: JIN Sting at 06:05:00 on 2027-01-04 is logged twice")
+  })
+}
+
+test "a morning of only jingles is left out, with a warning" with scenarios {
+  stderr = "showclock: 2027-01-06 is left out, since only jingles aired\n"
+  with_tool(() => {
+    write_file("names.csv", "logged,segment\nJIN *,\n")
+    write_file("off.csv", "date,start,length,segment\n2027-01-06,06:29:55,0:10,JIN Sting\n")
+    stdout = run_command("plan.csv log.csv --text").stdout
+    expect run_command("plan.csv log.csv off.csv --playout names.csv --text")
+      == CommandResult { stdout, stderr }
+  })
+}

@@ -8,6 +8,9 @@ pub type PastTheHour = Int where 0 <= it < hour
 pub type TimeOfDay = Int where 0 <= it < day
 pub type Seconds = Int where 0 <= it <= day
 
+// The seconds from `start` up to, but not including, `end`.
+pub data Span { start: Int, end: Int }
+
 // Reads M:SS or H:MM:SS, up to a whole day.
 pub fn parse_seconds(text: Str) -> Seconds? {
   match text.split(':').list() {

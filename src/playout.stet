@@ -1,0 +1,52 @@
+// Reads a morning as a playout system logs it, with each song, spot and jingle under its own title.
+import glob
+import ./logs { Entry, Morning, Skip }
+import ./schedule { Hour }
+import ./sheet { Name, Row }
+import ./times { Span }
+
+// `pattern` is for a name's key. `segment` is none for a jingle.
+type Rule { pattern: Text, segment: Name? }
+
+// Says which segment each logged title is a part of.
+pub type Playout { rules: List<Rule> }
+
+pub fn parse(text: Str, hours: [Hour]) -> Playout {
+  planned = Set.of(hours.flat_map(hour => hour.slots.map(slot => slot.segment.name.key)))
+  var rules = List<Rule>()
+  for row in sheet.read_rows(text, ["logged", "segment"]) { rules.push(parse_rule(row, planned)) }
+  Playout { rules }
+}
+
+fn parse_rule(row: Row, planned: Set<Text>) -> Rule {
+  logged = row.get("logged")
+  if logged.is_empty() { fail row.expected("logged", "a name such as MUS *") }
+
+  // Only a star is special here, and a title may well have a question mark.
+  pattern = Name(logged).key.replace("\\", "\\\\").replace("?", "\\?")
+  if row.get("segment").is_empty() { return Rule { pattern, segment: none } }
+  segment = row.segment_name()
+  if not planned.has(segment.key) { fail row.expected("segment", "in the plan, or blank") }
+  Rule { pattern, segment }
+}
+
+// Returns none for a jingle.
+fn Playout.rename(self, logged: Name) -> Name? {
+  rule =
+    @rules.first_where(rule => glob.matches_wildcard(rule.pattern, logged.key)) else return logged
+  rule.segment
+}
+
+// Gives a morning's rows their segments' names, and sets its jingles aside.
+pub fn Playout.interpret(self, morning: Morning) -> Morning {
+  var entries = List<Entry>(), jingles = List<Span>()
+  for entry in morning.entries {
+    match @rename(entry.name) {
+      some(name) => entries.push(Entry { ..entry, name })
+      none => jingles.push(Span { start: entry.start, end: entry.end() })
+    }
+  }
+
+  skips = morning.skips.filter_map(skip => Skip { ..skip, name: try @rename(skip.name) })
+  Morning { date: morning.date, entries, skips, jingles }
+}
