@@ -3,9 +3,18 @@ import time
 import ./sheet { Name, Row }
 import ./times { Length, Span, TimeOfDay }
 
-pub data Entry { name: Name, start: TimeOfDay, length: Length }
+// Of the rows in one airing, the last may start just before midnight and last for a day.
+pub type AiredLength = Int where 1 <= it < 2 * times.day
+
+// One airing. With `--playout` it's joined from `rows`. Without, it's one line, and has none.
+pub data Entry { name: Name, start: TimeOfDay, length: AiredLength, rows: List<PlayoutRow> = [] }
 
 pub fn Entry.end(self) -> Int { @start + @length }
+
+// A song, a spot or a caller. `logged` is its own title, and `name` is the one that it was given.
+pub data PlayoutRow { name: Name, logged: Text, start: TimeOfDay, length: Length }
+
+pub fn PlayoutRow.end(self) -> Int { @start + @length }
 
 // Playout systems log an item that was skipped with a length of 0:00.
 pub data Skip { name: Name, start: TimeOfDay }

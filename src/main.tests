@@ -1,5 +1,6 @@
 // These tests run the real main on a simulated machine.
 import server/scenarios { CommandResult, check_all_or_nothing, read_file, run_command, write_file }
+import ./protractor
 
 const plan_header = "hour,segment,kind,start,length,min,max\n"
 
@@ -515,5 +516,105 @@ test "a morning of only jingles is left out, with a warning" with scenarios {
     stdout = run_command("plan.csv log.csv --text").stdout
     expect run_command("plan.csv log.csv off.csv --playout names.csv --text")
       == CommandResult { stdout, stderr }
+  })
+}
+
+test "a row takes the name of the first line that matches it, and joins within 1:00"
+    with scenarios {
+  planned = """
+    hour,segment,kind,start,length,min,max
+    6,News,news,0:00,5:00,,
+    6,Music,music,,10:00,,
+    6,Ads,ads,,2:00,,
+    6,Calls,calls,,43:00,,
+    """
+  names = "logged,segment\nMUS * bed,\nMUS *,Music\nCOM *,Ads\n*bulletin,News\n"
+  log = """
+    date,start,length,segment
+    2027-01-04,06:00:00,5:00,6am  BULLETIN
+    2027-01-04,06:05:00,3:00,mus Essence
+    2027-01-04,06:08:00,0:20,MUS Drum bed
+    2027-01-04,06:09:00,6:00,Music
+    2027-01-04,06:15:00,0:00,COM Bank
+    2027-01-05,06:00:00,5:00,Bulletin
+    2027-01-05,06:05:00,3:00,MUS Essence
+    2027-01-05,06:09:01,3:00,MUS Ye
+    2027-01-05,06:12:01,0:00,Weather
+    2027-01-05,06:12:01,2:59,MUS Fall
+    2027-01-05,06:15:00,0:40,Bulletin promo
+    2027-01-05,06:15:40,0:20,Musa (live)
+    """
+  stdout = """
+    The 06:00 hour, 2 mornings
+    start            segment  length  aired  usual start  habitual overrun
+    06:00:00  fixed  News       5:00      2         0:00
+    06:05:00         Music     10:00      2         0:00
+    06:15:00         Ads        2:00      0
+    06:17:00         Calls     43:00      0
+    2027-01-04  didn't air: Ads, planned for 06:15:00
+    2027-01-04  not logged: Calls, planned for 06:17:00
+    2027-01-05  didn't air: Ads, planned for 06:15:00
+    2027-01-05  not logged: Calls, planned for 06:17:00
+    2027-01-05  not in the plan: Music, 3:00 from 06:05:00
+    2027-01-05  not in the plan: Bulletin promo, 0:40 from 06:15:00
+    2027-01-05  not in the plan: Musa (live), 0:20 from 06:15:40
+
+    """
+  check_playout(planned, names, log, CommandResult { stdout })
+}
+
+test "rows are joined though the playout file has just its heading" with scenarios {
+  planned = """
+    hour,segment,kind,start,length,min,max
+    6,Calls,calls,,30:00,,
+    6,Music,music,,30:00,,
+    """
+  names = "logged,segment\n"
+  log = """
+    date,start,length,segment
+    2027-01-04,06:00:00,10:00,Calls
+    2027-01-04,06:10:30,12:00,Calls
+    2027-01-04,06:12:00,1:00,Calls
+    2027-01-04,06:23:00,9:00,Calls
+    2027-01-04,06:32:00,14:00,Music
+    2027-01-04,06:46:00,16:00,Music
+    2027-01-05,06:00:00,10:00,Calls
+    2027-01-05,06:10:30,12:00,Calls
+    2027-01-05,06:12:00,1:00,Calls
+    2027-01-05,06:23:00,9:00,Calls
+    2027-01-05,06:32:00,14:00,Music
+    2027-01-05,06:46:00,16:00,Music
+    """
+  stdout = """
+    The 06:00 hour, 2 mornings
+    start       segment  length  aired  usual start  habitual overrun
+    06:00:00    Calls     30:00      2         0:00  +2:00 on 2 of 2 mornings
+    06:30:00    Music     30:00      2        +2:00
+
+    """
+  check_playout(planned, names, log, CommandResult { stdout })
+}
+
+test "an airing is one arc, whose hover text lists its rows" with scenarios {
+  log = """
+    date,start,length,segment
+    2027-01-04,06:00:00,5:00,News
+    2027-01-04,06:05:00,3:30,MUS <R&B> mix
+    2027-01-04,06:08:27,3:03,MUS Calm Down
+    """
+  news = "<title>2027-01-04 News: 5:00 from 06:00:00, start 0:00, length 0:00"
+  music = """
+    <title>2027-01-04 Music: 6:30 from 06:05:00, start 0:00, length -18:30
+    06:05:00 3:30 MUS &lt;R&amp;B&gt; mix
+    06:08:27 3:03 MUS Calm Down</title>
+    """
+  with_tool(() => {
+    write_file("names.csv", "logged,segment\nMUS *,Music\n")
+    write_file("log.csv", log)
+    svg = run_command("plan.csv log.csv --playout names.csv").stdout
+    expect svg.contains("{news}\n06:00:00 5:00 News</title>") and svg.contains(music)
+    expect protractor.wedges(svg, "aired").map(wedge => (wedge.from, wedge.length))
+      == [(0, 300), (300, 390)]
+    expect run_command("plan.csv log.csv").stdout.contains("{news}</title>")
   })
 }

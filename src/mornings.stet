@@ -3,6 +3,7 @@ import markup
 import zone
 import ./dial { Band, number }
 import ./drift
+import ./logs { Entry }
 import ./review { Item, Review }
 import ./schedule { Hour }
 import ./times
@@ -33,9 +34,8 @@ pub fn Rings.draw(self, review: Review) -> Html {
       "<circle class='track' r='{number(band.middle())}' stroke-width='{number(band.width())}'/>\n"
     )
     for item in ring.items {
-      parts.push(
-        "<g><title>{ring.date} {describe(item)}</title>{item_arcs(item, review.hour, band)}</g>\n"
-      )
+      tip = "{ring.date} {describe(item)}{list_rows(item.entry)}"
+      parts.push("<g><title>{tip}</title>{item_arcs(item, review.hour, band)}</g>\n")
     }
   }
 
@@ -60,6 +60,12 @@ fn describe(item: Item) -> Text {
   aired = "{entry.name.text}: {times.minutes(entry.length)} from {times.clock(entry.start)}"
   slot = item.slot else return "{aired}, not in the plan"
   "{aired}, start {times.signed(drift.late_start(slot, entry))}, length {times.signed(entry.length - slot.length)}"
+}
+
+fn list_rows(entry: Entry) -> Text {
+  entry.rows
+    .map(row => "\n{times.clock(row.start)} {times.minutes(row.length)} {row.logged}")
+    .join("")
 }
 
 fn item_arcs(item: Item, hour: Hour, band: Band) -> Html {

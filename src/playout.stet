@@ -1,6 +1,7 @@
 // Reads a morning as a playout system logs it, with each song, spot and jingle under its own title.
 import glob
-import ./logs { Entry, Morning, Skip }
+import ./airings
+import ./logs { Morning, PlayoutRow, Skip }
 import ./schedule { Hour }
 import ./sheet { Name, Row }
 import ./times { Span }
@@ -37,16 +38,21 @@ fn Playout.rename(self, logged: Name) -> Name? {
   rule.segment
 }
 
-// Gives a morning's rows their segments' names, and sets its jingles aside.
+// Gives a morning's rows their segments' names, sets its jingles aside, and joins the rest.
 pub fn Playout.interpret(self, morning: Morning) -> Morning {
-  var entries = List<Entry>(), jingles = List<Span>()
+  var rows = List<PlayoutRow>(), jingles = List<Span>()
   for entry in morning.entries {
     match @rename(entry.name) {
-      some(name) => entries.push(Entry { ..entry, name })
+      some(name) => rows.push(PlayoutRow {
+        name,
+        logged: entry.name.text,
+        start: entry.start,
+        length: entry.length,
+      })
       none => jingles.push(Span { start: entry.start, end: entry.end() })
     }
   }
 
   skips = morning.skips.filter_map(skip => Skip { ..skip, name: try @rename(skip.name) })
-  Morning { date: morning.date, entries, skips, jingles }
+  Morning { date: morning.date, entries: airings.join(rows), skips, jingles }
 }

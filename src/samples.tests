@@ -1,6 +1,6 @@
 // Short ways for tests to write plans and logs. Times and lengths are in seconds.
 import ./fit { Timing }
-import ./logs { Entry }
+import ./logs { Entry, PlayoutRow }
 import ./plan { Draft, HourNumber, Segment }
 import ./schedule { Hour }
 import ./sheet { Name }
@@ -28,4 +28,8 @@ pub fn back_to_back(from: Int, parts: [(Str, Int)]) -> List<Entry> {
   }
 
   entries
+}
+
+pub fn playout_row(name: Str, start: Int, seconds: Int) -> PlayoutRow {
+  PlayoutRow { name: Name(name), logged: name, start: TimeOfDay(start), length: Length(seconds) }
 }
