@@ -618,3 +618,117 @@ test "an airing is one arc, whose hover text lists its rows" with scenarios {
     expect run_command("plan.csv log.csv").stdout.contains("{news}</title>")
   })
 }
+
+test "songs, spots and callers add up to their segments, and jingles to a total" with scenarios {
+  names = "logged,segment\nMUS *,Music\nCOM *,Ads\nCaller*,Calls\nJIN *,\n"
+  log = """
+    date,start,length,segment
+    2027-01-04,06:00:00,5:00,News
+    2027-01-04,06:05:00,3:30,MUS Essence
+    2027-01-04,06:08:27,3:03,MUS Calm Down
+    2027-01-04,06:11:30,0:05,JIN Sweeper
+    2027-01-04,06:12:00,3:00,MUS Joromi
+    2027-01-04,06:15:00,1:00,COM Noodles
+    2027-01-04,06:16:00,0:30,COM Bank
+    2027-01-04,06:16:30,0:30,COM Malt
+    2027-01-04,06:17:00,0:30,COM Cement
+    2027-01-04,06:17:30,2:00,Traffic
+    2027-01-04,06:19:30,1:00,COM Data
+    2027-01-04,06:20:30,1:00,COM Soap
+    2027-01-04,06:21:30,0:10,JIN Phones
+    2027-01-04,06:21:40,7:00,Caller 1
+    2027-01-04,06:29:00,7:40,Caller 2
+    2027-01-04,06:36:40,5:00,MUS Water No Get Enemy
+    2027-01-04,06:41:40,4:20,MUS Sweet Mother
+    2027-01-04,06:46:00,1:00,Link
+    2027-01-04,06:47:00,3:30,MUS Ye
+    2027-01-04,06:50:30,3:30,MUS Fall
+    2027-01-04,06:54:00,6:00,Sports
+    2027-01-05,06:00:00,5:00,News
+    2027-01-05,06:05:00,3:30,MUS Essence
+    2027-01-05,06:08:27,3:03,MUS Calm Down
+    2027-01-05,06:11:30,0:05,JIN Sweeper
+    2027-01-05,06:12:00,3:00,MUS Joromi
+    2027-01-05,06:15:00,1:00,COM Noodles
+    2027-01-05,06:16:00,0:30,COM Bank
+    2027-01-05,06:16:30,0:30,COM Malt
+    2027-01-05,06:17:00,0:30,COM Cement
+    2027-01-05,06:17:30,2:00,Traffic
+    2027-01-05,06:19:30,1:00,COM Data
+    2027-01-05,06:20:30,1:00,COM Soap
+    2027-01-05,06:21:30,0:10,JIN Phones
+    2027-01-05,06:21:40,7:00,Caller 1
+    2027-01-05,06:29:00,7:40,Caller 2
+    2027-01-05,06:36:40,5:00,MUS Water No Get Enemy
+    2027-01-05,06:41:40,4:20,MUS Sweet Mother
+    2027-01-05,06:46:00,1:00,Link
+    2027-01-05,06:47:00,3:30,MUS Ye
+    2027-01-05,06:50:30,3:30,MUS Fall
+    2027-01-05,06:54:00,6:00,Sports
+    """
+  stdout = """
+    The 06:00 hour, 2 mornings
+    start            segment  length  aired  usual start  habitual overrun
+    06:00:00  fixed  News       5:00      2         0:00
+    06:05:00         Music     10:00      2         0:00
+    06:15:00         Ads        2:00      2         0:00  +0:30 on 2 of 2 mornings
+    06:17:00  fixed  Traffic    2:00      2        +0:30
+    06:19:00         Ads        2:00      2        +0:30
+    06:21:00         Calls     15:00      2        +0:40
+    06:36:00         Music     10:00      2        +0:40
+    06:46:00         Link       1:00      2         0:00
+    06:47:00         Music      7:00      2         0:00
+    06:54:00         Sports     6:00      2         0:00
+    2027-01-04  jingles between segments: 0:10
+    2027-01-05  jingles between segments: 0:10
+
+    """
+  check_playout(busy_hour, names, log, CommandResult { stdout })
+}
+
+test "jingles count once, in each hour that the morning counts for" with scenarios {
+  planned = """
+    hour,segment,kind,start,length,min,max
+    6,Calls,calls,,30:00,,
+    6,Music,music,,30:00,,
+    7,News,news,0:00,5:00,,
+    7,Sports,other,,55:00,,
+    """
+  names = "logged,segment\nMUS *,Music\nJIN *,\n"
+  log = """
+    date,start,length,segment
+    2027-01-04,06:00:00,29:00,Calls
+    2027-01-04,06:28:55,0:15,JIN A
+    2027-01-04,06:29:05,0:15,JIN B
+    2027-01-04,06:29:20,0:20,Flood Alert
+    2027-01-04,06:29:40,0:05,JIN Sting
+    2027-01-04,06:29:45,0:15,flood alert
+    2027-01-04,06:30:00,29:50,MUS Mix
+    2027-01-04,06:59:50,0:18,JIN Top of hour
+    2027-01-04,07:00:08,4:52,News
+    2027-01-04,07:05:00,0:10,JIN C
+    2027-01-05,06:00:00,30:00,Calls
+    2027-01-05,06:30:00,29:55,MUS Mix
+    2027-01-05,06:59:55,0:18,JIN Top of hour
+    2027-01-06,06:29:55,0:10,JIN A
+    """
+  stdout = """
+    The 06:00 hour, 2 mornings
+    start       segment  length  aired  usual start  habitual overrun
+    06:00:00    Calls     30:00      2         0:00
+    06:30:00    Music     30:00      2         0:00
+    2027-01-04  not in the plan: Flood Alert, 0:40 from 06:29:20
+    2027-01-04  jingles between segments: 0:30
+    2027-01-05  jingles between segments: 0:05
+
+    The 07:00 hour, 1 morning
+    start            segment  length  aired  usual start  habitual overrun
+    07:00:00  fixed  News       5:00      1        +0:08
+    07:05:00         Sports    55:00      0
+    2027-01-04  not logged: Sports, planned for 07:05:00
+    2027-01-04  jingles between segments: 0:18
+
+    """
+  stderr = "showclock: 2027-01-06 is left out, since only jingles aired\n"
+  check_playout(planned, names, log, CommandResult { stdout, stderr })
+}

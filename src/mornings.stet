@@ -4,7 +4,8 @@ import zone
 import ./dial { Band, number }
 import ./drift
 import ./logs { Entry }
-import ./review { Item, Review }
+import ./report
+import ./review { Item, Review, Ring }
 import ./schedule { Hour }
 import ./times
 
@@ -37,6 +38,8 @@ pub fn Rings.draw(self, review: Review) -> Html {
       tip = "{ring.date} {describe(item)}{list_rows(item.entry)}"
       parts.push("<g><title>{tip}</title>{item_arcs(item, review.hour, band)}</g>\n")
     }
+
+    parts.push(jingle_arcs(ring, review.hour, band))
   }
 
   "{parts}"
@@ -88,6 +91,14 @@ fn item_arcs(item: Item, hour: Hour, band: Band) -> Html {
   }
 
   "{parts}"
+}
+
+fn jingle_arcs(ring: Ring, hour: Hour, band: Band) -> Html {
+  jingles = ring.jingles_between_segments(hour)
+  if jingles.is_empty() { return "" }
+  top = hour.start()
+  arcs = jingles.map(span => arc("unplanned", span.start - top, span.end - top, band))
+  "<g><title>{ring.date} {report.describe_jingles(jingles)}</title>{arcs}</g>\n"
 }
 
 fn arc(class: Str, from: Int, to: Int, band: Band) -> Html {

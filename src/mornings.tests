@@ -1,12 +1,14 @@
 import time
 import ./logs { Morning }
+import ./protractor
 import ./samples { back_to_back, hour_of, six }
+import ./times { Span }
 
 const first_ring = Band { inner: 100.0, outer: 117.6 }
 
-fn drawn(aired: [(Str, Int)]) -> Text {
+fn drawn(aired: [(Str, Int)], jingles: [Span] = []) -> Text {
   date = time.Date.of(2027, 1, 4) else panic("that's a date")
-  morning = Morning { date, entries: back_to_back(six, aired) }
+  morning = Morning { date, entries: back_to_back(six, aired), jingles }
   reviews = review.review_show([hour_of(6, [("Calls", 900), ("Music", 2700)])], [morning], 15)
   rings = Rings(100.0, reviews)
   rings.draw(reviews[0]).xml() + rings.labels(reviews[0]).xml()
@@ -30,4 +32,13 @@ test "an overrun past the end of the hour still shows" {
 test "an unplanned item is marked, however long it is" {
   expect drawn([("Outage", 86_400)])
     .contains("class='unplanned' d='{dial.sector(0, 3600, first_ring)}'")
+}
+
+test "jingles are drawn as unplanned where nothing else was on" {
+  jingles = [Span { start: six + 890, end: six + 910 }, Span { start: six + 3595, end: six + 3620 }]
+  svg = drawn([("Calls", 900)], jingles)
+  expect protractor.wedges(svg, "unplanned").map(wedge => (wedge.from, wedge.length))
+    == [(900, 10), (3595, 5)]
+  expect svg.contains("<title>2027-01-04 jingles between segments: 0:15</title>")
+  expect not drawn([("Calls", 900), ("Music", 2700)], jingles).contains("jingles")
 }

@@ -2,7 +2,7 @@
 import unicode
 import ./drift { Habit }
 import ./review { History, Review, Ring }
-import ./times
+import ./times { Span }
 
 pub fn render(reviews: [Review]) -> Text { reviews.map(review => hour_report(review)).join("\n") }
 
@@ -14,6 +14,10 @@ pub fn describe_habit(habit: Habit, segment: History) -> Text {
 pub fn describe_mornings(review: Review) -> Text {
   if review.rings.is_empty() { return "no mornings logged" }
   review.rings.size.with_noun("morning", "mornings")
+}
+
+pub fn describe_jingles(stretches: [Span]) -> Text {
+  "jingles between segments: {times.minutes(stretches.sum(span => span.end - span.start))}"
 }
 
 fn hour_report(review: Review) -> Text {
@@ -74,5 +78,7 @@ fn remarks(review: Review, ring: Ring) -> List<Text> {
     }
   }
 
+  jingles = ring.jingles_between_segments(review.hour)
+  if not jingles.is_empty() { found.push(describe_jingles(jingles)) }
   found
 }

@@ -4,10 +4,11 @@ part crossings, proofs/review
 import time
 import ./coverage { Coverage }
 import ./drift { Habit }
+import ./jingles
 import ./logs { Entry, Morning }
 import ./matching
 import ./schedule { Hour, Slot }
-import ./times { Seconds }
+import ./times { Seconds, Span }
 
 // `rings` has just the mornings whose logs cover this hour, from earliest to latest.
 // Only this module can make or change one, so whatever is shown keeps `review_show`'s claims.
@@ -21,8 +22,8 @@ pub type Review {
 pub data History { slot: Slot, airings: List<Entry>, habit: Habit? }
 
 // One morning of one hour: the hour's own entries, and any others that were on air during it.
-// `coverage` is the whole morning's.
-pub data Ring { date: time.Date, items: List<Item>, coverage: Coverage }
+// `jingles` are those that were on air during it too, but `coverage` is the whole morning's.
+pub data Ring { date: time.Date, items: List<Item>, jingles: List<Span>, coverage: Coverage }
 
 // What became of a planned segment on one morning.
 pub type Fate = aired | dropped | not_logged
@@ -271,7 +272,7 @@ fn match_morning(slots: [Slot], morning: Morning, tolerance: Seconds) -> Ring {
 
 fn whole_ring(morning: Morning, take items: List<Item>) -> Ring {
   aired = items.filter_map(item => item.slot)
-  Ring { date: morning.date, items, coverage: Coverage(morning, aired) }
+  Ring { date: morning.date, items, jingles: morning.jingles, coverage: Coverage(morning, aired) }
 }
 
 fn part_in(hour: Hour, morning: Ring) -> Ring? {
@@ -287,7 +288,8 @@ fn part_in(hour: Hour, morning: Ring) -> Ring? {
     item.belongs_to(hour) or (item.entry.start < hour.end() and item.entry.end() > hour.start())
   })
 
-  Ring { date: morning.date, items, coverage: morning.coverage }
+  on_air = morning.jingles.filter(jingle => jingle.start < hour.end() and jingle.end > hour.start())
+  Ring { date: morning.date, items, jingles: on_air, coverage: morning.coverage }
 }
 
 fn Ring.counts_for(self, hour: Hour) -> Bool {
@@ -312,6 +314,11 @@ pub fn Ring.fate(self, slot: Slot) -> Fate {
 
   if @airing(slot) is not none { return :aired }
   if @coverage.includes(slot) { :dropped } else { :not_logged }
+}
+
+pub fn Ring.jingles_between_segments(self, hour: Hour) -> List<Span> {
+  if @jingles.is_empty() { return [] }
+  jingles.between_segments(hour, @jingles, @items.map(item => item.entry))
 }
 
 fn history(slot: Slot, rings: [Ring], tolerance: Seconds) -> History {
