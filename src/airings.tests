@@ -28,3 +28,23 @@ test "a segment that's interrupted is two airings" {
 test "an airing may be longer than any one row can be" {
   expect joined([("Music", 0, 86_400), ("Music", 86_399, 86_400)]) == ["Music 0+172799 in 2"]
 }
+
+// Each row is a start and a length. Returns how many rows each part has.
+fn dealt(rows: [(Int, Int)], lengths: [Length]) -> List<Int> {
+  deal(rows.map(((start, length)) => playout_row("Ads", start, length)), lengths)
+    .map(part => Int(part.rows.size))
+}
+
+test "each part takes the rows that come nearest its length, and the last takes the rest" {
+  spots = [(0, 30), (30, 30), (60, 30), (90, 30)]
+  expect dealt(spots, [45, 30]) == [1, 3]
+  expect dealt(spots, [46, 30]) == [2, 2]
+  expect dealt(spots, [1, 1, 1]) == [1, 1, 2]
+  expect dealt(spots, [60, 600, 60]) == [2, 2]
+}
+
+test "a row that adds no time is taken only on the way to one that does" {
+  rows = [(0, 60), (10, 10), (60, 60), (120, 60)]
+  expect dealt(rows, [70, 60]) == [1, 3]
+  expect dealt(rows, [120, 60]) == [3, 1]
+}

@@ -1,14 +1,15 @@
 // Sets every morning beside the plan, an hour at a time. The report and the chart both show this.
-part crossings, proofs/review
+part crossings, sharing, proofs/review
 
 import time
+import ./airings
 import ./coverage { Coverage }
 import ./drift { Habit }
 import ./jingles
 import ./logs { Entry, Morning }
 import ./matching
 import ./schedule { Hour, Slot }
-import ./times { Seconds, Span }
+import ./times { Seconds, Span, TimeOfDay }
 
 // `rings` has just the mornings whose logs cover this hour, from earliest to latest.
 // Only this module can make or change one, so whatever is shown keeps `review_show`'s claims.
@@ -246,7 +247,8 @@ spec fn is_reading_of(ring: Ring, morning: Morning, tolerance: Int) -> Bool {
 fn read_morning(hours: [Hour], slots: [Slot], morning: Morning, tolerance: Seconds) -> Ring {
   claim is_reading_of(result, morning, tolerance)
 
-  match_crossings(hours, morning, match_morning(slots, morning, tolerance), tolerance)
+  matched = match_crossings(hours, morning, match_morning(slots, morning, tolerance), tolerance)
+  share_airings(slots, morning, matched, tolerance)
 }
 
 fn match_morning(slots: [Slot], morning: Morning, tolerance: Seconds) -> Ring {
