@@ -1,6 +1,10 @@
 # Notes
 
 ## Open questions
+- **Should sharing get past a wrong match?** Say the plan has Link, Ads, Link, Ads, and the second
+  Link is dropped. If the show is late, the first Link can be taken for the second. That's then
+  matched, so nothing is shared: one break "didn't air", and the other overran. It follows the
+  ticket's words, and giving the links their own names avoids it.
 - **Should sharing reach into an hour that the morning doesn't count for?** It does, unless the
   namesake is "not logged" by README.md's rule. So if a log ends with songs that run from 06:54 to
   07:06, the 07:05 Music may take one. The morning then counts for 07:00, whose news "didn't air".
