@@ -68,6 +68,44 @@ morning or many.
     2026-12-14,06:00:00,5:40,World News
     2026-12-14,06:05:40,25:00,Music
 
+## A playout system's log
+If every song, spot, caller and jingle is logged under its own title, add `--playout`:
+
+    tmp/showclock examples/plan.csv examples/playout-log.csv --playout examples/names.csv --text
+
+It names a CSV file that says which segment each title belongs to. With just its heading, rows keep
+their names, but are still joined and shared.
+
+    logged,segment
+    MUS *,Music
+    COM *,Ads
+    Caller *,Wetin Dey Happen
+    JIN *,
+
+**Names.** A row takes the `segment` of the first line whose `logged` matches its whole name, where
+`*` stands for any text, or none. With no match, it keeps its name. A `segment` has to be in the
+plan, or else blank, which makes the row a jingle.
+
+**Joining.** Leaving out jingles and rows of 0:00, a row joins the airing just before it if it has
+the same name and starts at most 1:00 after that airing's end. An airing runs from its first row's
+start to its rows' latest end, and is treated as one row. Its hover text lists them. So these are
+6:00 of Music:
+
+    2027-01-04,06:52:00,2:55,MUS Joromi
+    2027-01-04,06:54:55,0:05,JIN Sweeper
+    2027-01-04,06:55:00,3:00,MUS Ye
+
+**Sharing.** When Traffic is dropped between two ad breaks, their spots run together. So an airing
+that's longer than planned by more than the tolerance is shared with its segment's free namesakes.
+Those are unmatched and weren't "not logged", with at most 5:00 of the plan, all unmatched, between
+each and the next. They and the segment take rows in plan order, each as many as come nearest its
+planned length, and the last takes the rest. If the segment itself would get none, nothing is shared.
+
+**Jingles** are never matched, and a morning of nothing else is left out, with a warning. The time
+when a jingle was on and no airing was is drawn as unplanned, and totaled for each hour:
+
+    2027-01-04  jingles between segments: 0:25
+
 ## Limits
 - **Repeated names can be mistaken for each other when one is dropped or moved.** That can hide an
   overrun, or blame the wrong one. Give each its own name in the plan and the logs, such as "Ads 1"
@@ -78,9 +116,19 @@ morning or many.
   give the closing segments names that the next show doesn't use.
 - **An unplanned item of a minute or more after the last hour ends the show,** so what a late show
   airs after it is missed. Take that row out of the log.
-- **A segment needs to be logged in one row.** Rows aren't added up: one is matched, and the others
-  are "not in the plan". If songs or spots are logged singly, merge them into a row with the first
-  one's start and their total length.
+- **"Not logged" goes by planned times, however late the show is.** If calls run to 06:45 and the
+  log stops there, the 06:43 Ads "didn't air", though they may have come next. Log the whole show.
+- **Without `--playout`, a segment needs to be logged in one row.** Rows aren't added up: one is
+  matched, and the others are "not in the plan".
+
+With `--playout`:
+- **A segment that's interrupted is two airings,** whether by another row or by a pause of more than
+  1:00. One is matched, and the other may be "not in the plan". A short interruption can be named as
+  a jingle.
+- **A neighboring show's rows can join ours.** If it opens with songs as ours ends with them, they
+  look like an overrun. Begin and end the log with your own show.
+- **An extra spot can pass for a dropped break nearby.** That break then counts as aired, and the
+  overrun is hidden. The hover text shows which rows it was given.
 
 ## What's proved, and what's tested
 Proved, for every hour as it was read from the plan:

@@ -1,0 +1,5 @@
+logged,segment
+MUS *,Music
+COM *,Ads
+Caller *,Wetin Dey Happen
+JIN *,
