@@ -32,6 +32,9 @@ type Logged { entries: List<Entry> = [], skips: List<Skip> = [] }
 
 // Gathers any number of logs. One may hold several mornings, or just a part of one.
 pub type Logbook { by_date: Map<time.Date, Logged>, seen: Set<(time.Date, Int, Text)> }
+  claim every _, logged in @by_date {
+    every entry in logged.entries { entry.rows.is_empty() }
+  }
 
 pub fn Logbook.new() -> Logbook { Logbook { by_date: Map(), seen: Set() } }
 

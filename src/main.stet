@@ -2,6 +2,7 @@
 import cli
 import io
 import system
+import ./airings
 import ./chart
 import ./logs { Logbook, Morning }
 import ./plan
@@ -64,6 +65,12 @@ fn fit_hours(drafts: [plan.Draft]) -> List<Hour> {
 }
 
 fn load_mornings(options: Options, hours: [Hour]) -> List<Morning> {
+  claim if succeeds {
+    logs.are_in_order(result) and every morning in result {
+      every entry in morning.entries { airings.is_well_formed(entry) }
+    }
+  }
+
   var logbook = Logbook()
   for file in options.logs { load(file, text => logbook.add(text)) }
   mornings = logbook.mornings()

@@ -1,7 +1,7 @@
 // Reads a morning as a playout system logs it, with each song, spot and jingle under its own title.
 import glob
 import ./airings
-import ./logs { Morning, PlayoutRow, Skip }
+import ./logs { Entry, Morning, PlayoutRow, Skip }
 import ./schedule { Hour }
 import ./sheet { Name, Row }
 import ./times { Span }
@@ -38,17 +38,24 @@ fn Playout.rename(self, logged: Name) -> Name? {
   rule.segment
 }
 
+fn Playout.row(self, line: Entry) -> PlayoutRow? {
+  name = try @rename(line.name)
+  PlayoutRow { name, logged: line.name.text, start: line.start, length: line.length }
+}
+
 // Gives a morning's rows their segments' names, sets its jingles aside, and joins the rest.
 pub fn Playout.interpret(self, morning: Morning) -> Morning {
+  proved require logs.are_in_order([morning])
+  claim result.date == morning.date and logs.are_in_order([result])
+
+  // Every row that aired, except a jingle, is in exactly one airing.
+  claim airings.rows_of(result.entries) == morning.entries.filter_map(entry => @row(entry))
+  claim every entry in result.entries { airings.spans_its_rows(entry) }
+
   var rows = List<PlayoutRow>(), jingles = List<Span>()
   for entry in morning.entries {
-    match @rename(entry.name) {
-      some(name) => rows.push(PlayoutRow {
-        name,
-        logged: entry.name.text,
-        start: entry.start,
-        length: entry.length,
-      })
+    match @row(entry) {
+      some(row) => rows.push(row)
       none => jingles.push(Span { start: entry.start, end: entry.end() })
     }
   }

@@ -62,6 +62,10 @@ pub fn review_show(hours: [Hour], mornings: [Morning], tolerance: Seconds) -> Li
   // morning a habit.
   proved require every i in 1..hours.size { hours[i - 1].number < hours[i].number }
   proved require logs.are_in_order(mornings)
+  proved require every morning in mornings {
+    every entry in morning.entries { airings.is_well_formed(entry) }
+  }
+
   claim result.map(review => review.hour) == hours
   claim every review in result { has_own_histories(review, tolerance) }
 
@@ -79,12 +83,10 @@ pub fn review_show(hours: [Hour], mornings: [Morning], tolerance: Seconds) -> Li
     }
   }
 
-  // A morning that was on air at half past has a ring, whenever that entry began.
+  // A morning that had a row on air at half past has a ring, whenever that row began.
   claim every review in result {
     every morning in mornings {
-      if morning.entries.any(
-        entry => entry.start <= review.hour.number * 3600 + 1800 < entry.end()
-      ) {
+      if morning.entries.any(entry => airings.has_row_at(entry, review.hour.number * 3600 + 1800)) {
         review.rings.any(ring => ring.date == morning.date)
       }
     }
@@ -166,7 +168,9 @@ spec fn entries_in(slot: Slot, rings: [Ring]) -> [Entry] {
 }
 
 spec fn is_from(ring: Ring, morning: Morning) -> Bool {
-  ring.date == morning.date and every item in ring.items { morning.entries.has(item.entry) }
+  ring.date == morning.date and every item in ring.items {
+    any entry in morning.entries { airings.is_cut_from(item.entry, entry) }
+  }
 }
 
 spec fn has_own_coverage(ring: Ring, morning: Morning) -> Bool {
@@ -176,21 +180,20 @@ spec fn has_own_coverage(ring: Ring, morning: Morning) -> Bool {
   }
 }
 
-// Each item's slot has its name, and its overrun is just the time that it added.
 spec fn is_fair(ring: Ring, tolerance: Int) -> Bool {
-  every item in ring.items {
-    if item.slot is some(slot) {
-      item.entry.name.key == slot.segment.name.key
-        and item.overrun
-          == if drift.ran_long(slot, item.entry, tolerance) {
-            drift.time_added(slot, item.entry)
-          } else {
-            0
-          }
-    } else {
-      item.overrun == 0
-    }
+  every item in ring.items { is_fair_item(item, tolerance) }
+}
+
+// The item's slot has its name, and its overrun is just the time that it added.
+spec fn is_fair_item(item: Item, tolerance: Int) -> Bool {
+  slot = item.slot else return item.overrun == 0
+  added = if drift.ran_long(slot, item.entry, tolerance) {
+    drift.time_added(slot, item.entry)
+  } else {
+    0
   }
+
+  item.entry.name.key == slot.segment.name.key and item.overrun == added
 }
 
 // Each slot has a history, whose airings are what the rings show in it, and whose habit is theirs.
@@ -245,10 +248,39 @@ spec fn is_reading_of(ring: Ring, morning: Morning, tolerance: Int) -> Bool {
 
 // `slots` are those of all the `hours`.
 fn read_morning(hours: [Hour], slots: [Slot], morning: Morning, tolerance: Seconds) -> Ring {
-  claim is_reading_of(result, morning, tolerance)
+  proved require every entry in morning.entries { airings.is_well_formed(entry) }
+  claim is_from(result, morning)
+    and is_fair(result, tolerance)
+    and has_own_coverage(result, morning)
+  claim if morning.entries.all(entry => entry.rows.is_empty()) {
+    is_reading_of(result, morning, tolerance)
+  }
+
+  // Every row is still in exactly one airing, which is on air whenever that row is.
+  claim result.items.flat_map(item => item.entry.rows) == airings.rows_of(morning.entries)
+  claim every entry in morning.entries {
+    every second: Int {
+      if airings.has_row_at(entry, second) {
+        any item in result.items { item.entry.start <= second < item.entry.end() }
+      }
+    }
+  }
 
   matched = match_crossings(hours, morning, match_morning(slots, morning, tolerance), tolerance)
-  share_airings(slots, morning, matched, tolerance)
+  proof flat_map_same(matched.items, item => item.entry.rows, morning.entries, entry => entry.rows)
+  spec items = matched.items
+  ring = share_airings(slots, morning, matched, tolerance)
+  prove every at, entry in morning.entries {
+    every second: Int {
+      if airings.has_row_at(entry, second) {
+        any item in ring.items { item.entry.start <= second < item.entry.end() }
+      }
+    }
+  } by {
+    sharing_keeps_time(ring.items, items, items[at], second)
+  }
+
+  ring
 }
 
 fn match_morning(slots: [Slot], morning: Morning, tolerance: Seconds) -> Ring {

@@ -7,18 +7,53 @@ const longest_drop = 5 * 60
 
 // `slots` are those of every planned hour, in order.
 fn share_airings(slots: [Slot], morning: Morning, take matched: Ring, tolerance: Seconds) -> Ring {
+  proved require is_reading_of(matched, morning, tolerance)
+  proved require every entry in morning.entries { airings.is_well_formed(entry) }
+  claim result.date == morning.date
+    and is_fair(result, tolerance)
+    and has_own_coverage(result, morning)
+  claim is_sharing_of(result.items, matched.items)
+
+  // Only a segment that "didn't air" is given rows.
+  claim every part in result.items {
+    if part.slot is some(slot) { matched.fate(slot) is not :not_logged }
+  }
+
   if not matched.items.any(item => item.may_be_shared(tolerance)) { return matched }
 
   // The starts of the slots that are matched, which each sharing adds to. The coverage stays as it
   // was, so that one sharing can't free a "not logged" segment for the next.
   var taken = Set.of(matched.items.filter_map(item => item.slot?.start)), items = List<Item>()
-  for item in matched.items {
+  for at, item in matched.items {
+    invariant is_sharing_of(items, matched.items[..at])
+    invariant every part in items { is_fair_item(part, tolerance) }
+    invariant every part in items {
+      if part.slot is some(slot) { matched.fate(slot) is not :not_logged }
+    }
+
     parts = share(item, slots, taken, matched.coverage, tolerance)
     taken.extend(parts.filter_map(part => part.slot?.start))
+    proof sharings_add_up(items, matched.items[..at], parts, [item])
     items.append(parts)
   }
 
   whole_ring(morning, items)
+}
+
+spec fn is_sharing_of(parts: [Item], items: [Item]) -> Bool {
+  // No row is lost, or is in two airings.
+  keeps_rows = parts.flat_map(part => part.entry.rows) == items.flat_map(item => item.entry.rows)
+  adds_nothing = every part in parts {
+    any item in items { airings.is_cut_from(part.entry, item.entry) }
+  }
+
+  // Sharing never leaves a matched segment unmatched.
+  keeps_matches = every item in items {
+    any part in parts { part.slot == item.slot }
+  }
+
+  keeps_lines = every item in items { item.entry.rows.size > 1 or parts.has(item) }
+  keeps_rows and adds_nothing and keeps_matches and keeps_lines
 }
 
 // This goes by length alone, so an airing that began early may be shared though it has no overrun.
@@ -34,6 +69,13 @@ fn share(
   covered: Coverage,
   tolerance: Seconds,
 ) -> List<Item> {
+  proved require is_fair_item(item, tolerance) and airings.is_well_formed(item.entry)
+  claim is_sharing_of(result, [item]) and every part in result { is_fair_item(part, tolerance) }
+  claim every part in result {
+    part.slot == item.slot
+      or (part.slot is some(slot) and not taken.has(slot.start) and covered.includes(slot))
+  }
+
   own = item.slot else return [item]
   if not item.may_be_shared(tolerance) { return [item] }
   at = slots.find(own) else panic("a matched slot is in the plan")
@@ -41,13 +83,16 @@ fn share(
   takers = earlier + [own] + free_namesakes(slots, at, 1, taken, covered)
   parts = airings.deal(item.entry.rows, takers.map(slot => slot.length))
   if parts.size <= earlier.size { return [item] }  // The rows ran out before its own slot.
-  List.filled_by(parts.size, i => {
+  items = List.filled_by(parts.size, i => {
     Item {
       entry: parts[i],
       slot: takers[i],
       overrun: drift.overrun(takers[i], parts[i], tolerance),
     }
   })
+
+  proof flat_map_same(items, part => part.entry.rows, parts, part => part.rows)
+  items
 }
 
 // Returns those on one side of `slots[own]`, nearest first. `step` is -1 or 1.
@@ -58,6 +103,12 @@ fn free_namesakes(
   taken: Set<TimeOfDay>,
   covered: Coverage,
 ) -> List<Slot> {
+  claim every slot in result {
+    slot.segment.name.key == slots[own].segment.name.key
+      and not taken.has(slot.start)
+      and covered.includes(slot)
+  }
+
   var found = List<Slot>(), latest: Int = own, at = own + step
   while slots.get(at) is some(slot)
       and not taken.has(slot.start)
