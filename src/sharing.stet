@@ -14,7 +14,12 @@ fn share_airings(slots: [Slot], morning: Morning, take matched: Ring, tolerance:
     and has_own_coverage(result, morning)
   claim is_sharing_of(result.items, matched.items)
 
-  // Only a segment that "didn't air" is given rows.
+  // No segment is given two airings, which would hide one of them.
+  claim if are_in_plan_order(slots) and have_own_slots(matched.items) {
+    have_own_slots(result.items)
+  }
+
+  // A segment that was "not logged" is given no rows.
   claim every part in result.items {
     if part.slot is some(slot) { matched.fate(slot) is not :not_logged }
   }
@@ -26,6 +31,22 @@ fn share_airings(slots: [Slot], morning: Morning, take matched: Ring, tolerance:
   var taken = Set.of(matched.items.filter_map(item => item.slot?.start)), items = List<Item>()
   for at, item in matched.items {
     invariant is_sharing_of(items, matched.items[..at])
+    invariant every other in matched.items {
+      if other.slot is some(slot) { taken.has(slot.start) }
+    }
+
+    invariant every part in items {
+      if part.slot is some(slot) { taken.has(slot.start) }
+    }
+
+    invariant if are_in_plan_order(slots) and have_own_slots(matched.items) {
+      have_own_slots(items) and every part in items {
+        every later in at..matched.items.size {
+          part.slot is none or part.slot != matched.items[later].slot
+        }
+      }
+    }
+
     invariant every part in items { is_fair_item(part, tolerance) }
     invariant every part in items {
       if part.slot is some(slot) { matched.fate(slot) is not :not_logged }
@@ -70,6 +91,7 @@ fn share(
   tolerance: Seconds,
 ) -> List<Item> {
   proved require is_fair_item(item, tolerance) and airings.is_well_formed(item.entry)
+  claim if are_in_plan_order(slots) { have_own_slots(result) }
   claim is_sharing_of(result, [item]) and every part in result { is_fair_item(part, tolerance) }
   claim every part in result {
     part.slot == item.slot
@@ -103,6 +125,8 @@ fn free_namesakes(
   taken: Set<TimeOfDay>,
   covered: Coverage,
 ) -> List<Slot> {
+  proved require own < slots.size and step.abs() == 1
+  claim if are_in_plan_order(slots) { lead_away(result, slots[own], step) }
   claim every slot in result {
     slot.segment.name.key == slots[own].segment.name.key
       and not taken.has(slot.start)
@@ -113,6 +137,13 @@ fn free_namesakes(
   while slots.get(at) is some(slot)
       and not taken.has(slot.start)
       and are_near(slot, slots[latest]) {
+    invariant if step == 1 { own <= latest < at } else { at < latest <= own }
+    invariant if are_in_plan_order(slots) {
+      0 <= latest < slots.size
+        and lead_away(found, slots[own], step)
+        and every other in found { not is_beyond(other, slots[latest], step) }
+    }
+
     if slot.segment.name.key == slots[own].segment.name.key and covered.includes(slot) {
       found.push(slot)
       latest = at
@@ -127,4 +158,26 @@ fn free_namesakes(
 // This goes by the clock, so an unplanned hour between two slots keeps them apart.
 fn are_near(one: Slot, other: Slot) -> Bool {
   max(one.start, other.start) - min(one.end(), other.end()) <= longest_drop
+}
+
+spec fn have_own_slots(items: [Item]) -> Bool {
+  every i, item in items {
+    every j in 0..i { item.slot is none or item.slot != items[j].slot }
+  }
+}
+
+spec fn are_in_plan_order(slots: [Slot]) -> Bool {
+  every i, slot in slots {
+    every j in 0..i { slots[j].start < slot.start }
+  }
+}
+
+spec fn lead_away(found: [Slot], own: Slot, step: Int) -> Bool {
+  every i, slot in found {
+    is_beyond(slot, own, step) and every j in 0..i { is_beyond(slot, found[j], step) }
+  }
+}
+
+spec fn is_beyond(slot: Slot, other: Slot, step: Int) -> Bool {
+  if step > 0 { slot.start > other.start } else { slot.start < other.start }
 }
