@@ -62,8 +62,7 @@ pub fn deal(rows: [PlayoutRow], lengths: [Length]) -> List<Entry> {
   parts
 }
 
-// How many of the first rows come nearest to this length. It's at least one, and the fewer on a
-// tie.
+// How many of the first rows come nearest to this length: one or more, and the fewer on a tie.
 fn nearest_count(rows: [PlayoutRow], length: Length) -> Size {
   due = rows[0].start + length
   var end = rows[0].end(), best_end = end, count: Size = 1

@@ -296,6 +296,10 @@ fn match_morning(slots: [Slot], morning: Morning, tolerance: Seconds) -> Ring {
 
   var items = morning.entries.map(entry => Item { entry, slot: none, overrun: 0 })
   for at, found in matching.match_entries(slots, morning.entries) {
+    invariant every done in 0..at {
+      if aired_as[done] is some(entry) { items[entry].slot == slots[done] }
+    }
+
     edit item = items[found else continue]
     item.slot = slots[at]
     item.overrun = drift.overrun(slots[at], item.entry, tolerance)

@@ -14,6 +14,9 @@ fn share_airings(slots: [Slot], morning: Morning, take matched: Ring, tolerance:
     and has_own_coverage(result, morning)
   claim is_sharing_of(result.items, matched.items)
 
+  // Without `--playout`, nothing is shared.
+  claim if morning.entries.all(entry => entry.rows.is_empty()) { identical(result, matched) }
+
   // No segment is given two airings, which would hide one of them.
   claim if are_in_plan_order(slots) and have_own_slots(matched.items) {
     have_own_slots(result.items)
@@ -172,6 +175,7 @@ spec fn are_in_plan_order(slots: [Slot]) -> Bool {
   }
 }
 
+// Each slot is further from `own` than the one before it, so none is there twice.
 spec fn lead_away(found: [Slot], own: Slot, step: Int) -> Bool {
   every i, slot in found {
     is_beyond(slot, own, step) and every j in 0..i { is_beyond(slot, found[j], step) }
