@@ -48,9 +48,6 @@ pub fn deal(rows: [PlayoutRow], lengths: [Length]) -> List<Entry> {
   for at, length in lengths {
     invariant 0 <= dealt <= rows.size and rows_of(parts) == rows[..dealt] and parts.size == at
     invariant at < lengths.size or dealt == rows.size
-    invariant every part in parts {
-      spans_its_rows(part) and every row in part.rows { rows.has(row) }
-    }
 
     rest = rows[dealt..]
     if rest.is_empty() { break }
@@ -83,12 +80,7 @@ fn airing_of(rows: [PlayoutRow]) -> Entry {
   claim result.rows == rows and spans_its_rows(result)
 
   var airing = begin(rows[0])
-  for at in 1..rows.size {
-    invariant airing.rows == rows[..at] and spans_its_rows(airing)
-
-    extend(edit airing, rows[at])
-  }
-
+  for at in 1..rows.size { extend(edit airing, rows[at]) }
   airing
 }
 

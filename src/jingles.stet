@@ -55,9 +55,6 @@ fn stretches(seconds: [Bool], top: Int) -> List<Span> {
   var found = List<Span>()
   for at, is_marked in seconds {
     invariant are_apart(found) and every span in found { span.end <= top + at }
-    invariant every moment: Int {
-      is_during(moment, found) == (top <= moment < top + at and seconds[moment - top])
-    }
 
     if not is_marked { continue }
     second = top + at

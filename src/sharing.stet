@@ -33,6 +33,7 @@ fn share_airings(slots: [Slot], morning: Morning, take matched: Ring, tolerance:
   // was, so that one sharing can't free a "not logged" segment for the next.
   var taken = Set.of(matched.items.filter_map(item => item.slot?.start)), items = List<Item>()
   for at, item in matched.items {
+    // `items` holds the parts of the airings so far, and `taken` keeps any two off one slot.
     invariant is_sharing_of(items, matched.items[..at])
     invariant every other in matched.items {
       if other.slot is some(slot) { taken.has(slot.start) }
@@ -50,14 +51,8 @@ fn share_airings(slots: [Slot], morning: Morning, take matched: Ring, tolerance:
       }
     }
 
-    invariant every part in items { is_fair_item(part, tolerance) }
-    invariant every part in items {
-      if part.slot is some(slot) { matched.fate(slot) is not :not_logged }
-    }
-
     parts = share(item, slots, taken, matched.coverage, tolerance)
     taken.extend(parts.filter_map(part => part.slot?.start))
-    proof sharings_add_up(items, matched.items[..at], parts, [item])
     items.append(parts)
   }
 

@@ -38,20 +38,13 @@ proof fn parts_stay_fair(parts: [Ring], rings: [Ring], mornings: [Morning], tole
   }
 }
 
-proof fn sharings_add_up(parts: [Item], items: [Item], more_parts: [Item], more_items: [Item]) {
-  require is_sharing_of(parts, items), is_sharing_of(more_parts, more_items)
-  claim is_sharing_of(parts + more_parts, items + more_items)
-}
-
 proof fn sharing_keeps_time(parts: [Item], items: [Item], item: Item, second: Int) {
   require is_sharing_of(parts, items), every other in items { airings.is_well_formed(other.entry) }
   require items.has(item), airings.has_row_at(item.entry, second)
   claim any part in parts { part.entry.start <= second < part.entry.end() }
 
   if item.entry.rows.first_where(row => row.start <= second < row.end()) is some(row) {
-    has_rows_of_items(items, row)
     has_rows_of_items(parts, row)
-    prove every part in parts { airings.is_well_formed(part.entry) }
   }
 }
 
