@@ -138,7 +138,8 @@ Proved, for every hour as it was read from the plan:
 - An hour is only called impossible if no choice of lengths could meet those rules.
 - Each impossible hour gets a message, and then no chart or report is written.
 
-Proved, for the logs as they were read, of the findings that the report and the chart are given:
+Proved, for the logs as they were read, of the findings that the report and the chart are given. With
+`--playout`, a line here is an airing, after any sharing:
 - A line of a log is matched to at most one segment, and only to one of its own name.
 - A matched line's overrun is the figure given above, and an unmatched line has none.
 - No overrun or callout is more than the segment ran beyond its planned length, or more than it
@@ -149,11 +150,24 @@ Proved, for the logs as they were read, of the findings that the report and the 
 - However the lines were matched, a segment is never called out for more mornings than had a line
   of its name that would overrun it. So one bad morning is never a habit.
 - A segment's usual lateness is the median over its airings.
-- A morning counts for every planned hour in which it was on air at half past.
+- A morning counts for every planned hour in which one of its rows, other than a jingle, was on air
+  at half past.
 - In each hour that a morning counts for, a segment is exactly one of aired, "didn't air" and "not
   logged". It aired if a line was matched to it, and otherwise it's as "What counts" says.
 - A move to a neighboring hour undoes no match. It joins one unmatched line to a segment of its name
   that would be "didn't air", and never to one that's "not logged" or more than 15:00 away.
+
+Proved of `--playout`, for the rows as they were named:
+- Every row that aired, except a jingle, is in exactly one airing, both before and after sharing.
+- An airing's rows have one name, and it runs from the first one's start to their latest end.
+- Sharing never leaves a matched segment unmatched, or gives rows to one that was "not logged". If
+  no segment had two airings before it, none has after.
+- Given an hour's jingles and airings, the stretches found between segments are exactly the seconds
+  when a jingle was on and no airing was, each once.
+
+Naming the rows is only tested, and so are which rows join, which namesakes are free and how many
+rows each takes. Sharing is compared with a slow model. Picking out each hour's jingles and airings,
+and adding up and drawing the stretches, are tried on examples.
 
 The proofs don't say that a line is matched at all, or to which of several segments of its name. A
 wrong choice could still show as an overrun or a "didn't air", as the limits above say. That choice
