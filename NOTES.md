@@ -1,13 +1,11 @@
 # Notes
 
 ## Open questions
-- **Should sharing get past a wrong match?** Say the plan has Link, Ads, Link, Ads, and the second
-  Link is dropped. If the show is late, the first Link can be taken for the second. That's then
-  matched, so nothing is shared: one break "didn't air", and the other overran. It follows the
-  ticket's words, and giving the links their own names avoids it.
-- **Should sharing reach into an hour that the morning doesn't count for?** It does, unless the
-  namesake is "not logged" by README.md's rule. So if a log ends with songs that run from 06:54 to
-  07:06, the 07:05 Music may take one. The morning then counts for 07:00, whose news "didn't air".
+- **What should `--round` do when the nearest multiples don't fit?** The ticket says only "where it
+  can", and rules 1 to 4 come first. So 1:45 and 6:15 between two fixed starts become 2:00 and 6:00
+  with `--round 30`, not 2:00 and 6:30. A length may go to the multiple on its other side, or stay
+  between the two, but never passes either to let another be rounded. Odd seconds fall to the
+  segment that was furthest from a multiple, whatever its kind. Should music take them instead?
 
 ## Rules that must always hold
 1. The planned ring totals exactly 3,600 seconds, with no gap and no overlap.
@@ -24,6 +22,9 @@
    "not logged".
 10. Every row that aired, except a jingle, is in exactly one airing.
 11. Sharing never leaves a matched segment unmatched.
+12. Without `--round`, or with `--round 1`, every length is as it was fitted.
+13. `--round` doesn't change an hour whose flexible lengths are all round already.
+14. The mornings are judged against the same plan that's shown.
 
 ## Other rules
 - An hour is also impossible if it would leave dead air, or if its fixed starts are out of order.
@@ -60,6 +61,11 @@
   callout's is taken over just the mornings that overran.
 - `--out` refuses to name one of the inputs.
 
+With `--round`:
+- Of two equal moves that can't both be made, one up comes before one down, and then the earlier
+  segment's.
+- Segments that can't be rounded share what's left in proportion to their fitted lengths.
+
 With `--playout`:
 - Only `*` is special in `logged`. A space beside it has to be there, so `MUS *` doesn't match "MUS".
 - A row's new name is spelled as the `--playout` file spells it.
@@ -67,6 +73,9 @@ With `--playout`:
 - An airing's hover text lists its rows even if it has only one.
 - A segment that took rows in one sharing is matched for the later ones. It can turn a "not logged"
   into a "didn't air", but moves aren't looked for again.
+- Sharing may reach into an hour that the morning didn't yet count for, unless the namesake is "not
+  logged". So if a log ends with songs that run from 06:54 to 07:06, the 07:05 Music may take one.
+  The morning then counts for 07:00, whose news "didn't air".
 - A namesake that a 0:00 row skipped can still be free, since that row may be one spot of several.
 - The time between two parts of a shared airing is in neither, so a jingle there is between segments.
 - A jingle of 0:00 skips nothing. A morning of jingles and 0:00 rows gets the warning about jingles,

@@ -108,8 +108,10 @@ when a jingle was on and no airing was is drawn as unplanned, and totaled for ea
 
 ## Limits
 - **Repeated names can be mistaken for each other when one is dropped or moved.** That can hide an
-  overrun, or blame the wrong one. Give each its own name in the plan and the logs, such as "Ads 1"
-  and "Ads 2".
+  overrun, or blame the wrong one. Sharing doesn't get past such a wrong match: if a late show drops
+  the second Link of Link, Ads, Link, Ads, and its first is taken for the second, then one break
+  "didn't air" and the other overran. Give each its own name in the plan and the logs, such as
+  "Link 1" and "Link 2".
 - **A show that's 30 minutes early, or about an hour late, may not be followed.** Leave that morning
   out, or run it against a copy of the plan with that day's times.
 - **The next show's rows can pass for dropped closing segments.** End the log with your own show, or
