@@ -4,6 +4,9 @@ import ./times { Length, PastTheHour }
 pub data Timing { fixed_start: PastTheHour?, shortest: Length, wanted: Length, longest: Length }
   where shortest <= wanted <= longest
 
+// Flexible lengths are rounded to multiples of this many seconds.
+pub type Step = Int where 1 <= it <= 300
+
 // The segments `first..end` have to fill the time between two seconds of the hour, and can't.
 pub data Impossible { first: Size, end: Size, from: Int, until: Int, reason: Reason }
 
@@ -26,7 +29,7 @@ pub spec fn is_valid_hour(timings: [Timing], lengths: [Int]) -> Bool {
 }
 
 // Returns the length of each segment.
-pub fn fit_hour(timings: [Timing]) -> List<Int> {
+pub fn fit_hour(timings: [Timing], step: Step = 1) -> List<Int> {
   claim if succeeds { is_valid_hour(timings, result) }
   claim if fails {
     every lengths: [Int] { not is_valid_hour(timings, lengths) }
@@ -44,16 +47,23 @@ pub fn fit_hour(timings: [Timing]) -> List<Int> {
     }
 
     until = timing.fixed_start else continue
-    lengths.append(fit_block(timings, first, at, from, until))
+    lengths.append(fit_block(timings, first, at, from, until, step))
     first = at
     from = until
   }
 
-  lengths + fit_block(timings, first, timings.size, from, times.hour)
+  lengths + fit_block(timings, first, timings.size, from, times.hour, step)
 }
 
 // A block runs from one fixed start, or the top of the hour, to the next or to the hour's end.
-fn fit_block(timings: [Timing], first: Size, end: Size, from: Int, until: Int) -> List<Int> {
+fn fit_block(
+  timings: [Timing],
+  first: Size,
+  end: Size,
+  from: Int,
+  until: Int,
+  step: Step,
+) -> List<Int> {
   require first <= end <= timings.size, 0 <= from <= 3600, 0 <= until <= 3600
   claim if succeeds {
     result.sum() == until - from and are_in_limits(timings[first..end], result)
@@ -70,7 +80,7 @@ fn fit_block(timings: [Timing], first: Size, end: Size, from: Int, until: Int) -
   block = timings[first..end]
   room = until - from
   if refusal(block, room) is some(reason) { fail Impossible { first, end, from, until, reason } }
-  share_out(block, room)
+  round_off(block, share_out(block, room), step)
 }
 
 fn refusal(block: [Timing], room: Int) -> Reason? {
@@ -121,6 +131,41 @@ fn neediest(block: [Timing], lengths: [Int]) -> Size? {
   }
 
   found
+}
+
+// Rounds a block's lengths without changing their total, so that no fixed start moves. Each length
+// is held between the multiples on either side of it, and settles on one if the others can still
+// make up the difference. Any that can't settle share what's left.
+fn round_off(block: [Timing], fitted: [Int], step: Step) -> List<Int> {
+  room = fitted.sum()
+  var narrowed = List.filled_by(block.size, at => between_multiples(block[at], fitted[at], step))
+  for (at, length) in moves_to_try(fitted, step) {
+    timing = narrowed[at]
+    if length < timing.shortest or length > timing.longest { continue }
+    narrowed[at] = Timing { ..timing, shortest: length, wanted: length, longest: length }
+    if refusal(narrowed, room) is not none { narrowed[at] = timing }
+  }
+
+  share_out(narrowed, room)
+}
+
+fn between_multiples(timing: Timing, length: Length, step: Step) -> Timing {
+  shortest = max(Int(timing.shortest), length.round_down(step))
+  longest = min(Int(timing.longest), length.round_up(step))
+  Timing { ..timing, shortest, wanted: length, longest }
+}
+
+// Pairs the position of each length that isn't round with the multiple on each side of it. The
+// smallest moves come first, and up comes before down, so that exactly halfway goes up.
+fn moves_to_try(lengths: [Int], step: Step) -> List<(Size, Int)> {
+  var moves = List<(Size, Int)>()
+  for at, length in lengths {
+    if length % step == 0 { continue }
+    moves.push((at, length.round_up(step)))
+    moves.push((at, length.round_down(step)))
+  }
+
+  moves.sorted_by(((at, multiple)) => ((multiple - lengths[at]).abs(), multiple < lengths[at]))
 }
 
 spec fn least_time(block: [Timing]) -> Int { block.sum(timing => Int(timing.shortest)) }
