@@ -4,6 +4,7 @@ import io
 import system
 import ./airings
 import ./chart
+import ./fit
 import ./logs { Logbook, Morning }
 import ./plan
 import ./playout
@@ -22,6 +23,7 @@ data Options {
   text: Bool,  // write a text report instead of the chart
   title: Text = "The Breakfast Show Clock",  // the chart's heading
   tolerance: times.Seconds = 15,  // let a segment run this much too long
+  round: fit.Step = 1,  // round flexible lengths to multiples of this, where they can be
 }
 
 Options is cli.Cli {
@@ -29,7 +31,8 @@ Options is cli.Cli {
   logs as "LOG",
   playout as "--playout FILE",
   out as "-o --out FILE",
-  tolerance as "--tolerance SECONDS"
+  tolerance as "--tolerance SECONDS",
+  round as "--round SECONDS"
 }
 
 type Failure = impossible_hours(List<Text>) | bad_input(Text) | write_failed(Text)
@@ -43,13 +46,13 @@ fn load<T: Owned>(file: cli.File, parse: fn(Str) -> T fails sheet.BadLine) -> T 
 }
 
 // Fails with a message for every impossible hour, so that all can be mended in one go.
-fn fit_hours(drafts: [plan.Draft]) -> List<Hour> {
+fn fit_hours(drafts: [plan.Draft], step: fit.Step) -> List<Hour> {
   claim if succeeds {
     result.map(hour => hour.number) == drafts.map(draft => draft.number)
       and every at, hour in result { hour.slots.map(slot => slot.segment) == drafts[at].segments }
   }
 
-  spec impossible = drafts.count(draft => Hour(draft) fails)
+  spec impossible = drafts.count(draft => Hour(draft, step) fails)
   claim succeeds == (impossible == 0)
   claim if fails Failure(failure) {
     failure is :impossible_hours(messages) and messages.size == impossible
@@ -57,7 +60,7 @@ fn fit_hours(drafts: [plan.Draft]) -> List<Hour> {
 
   var hours = List<Hour>(), problems = List<Text>()
   for draft in drafts {
-    hours.push(Hour(draft)) catch problem { problems.push(schedule.explain(draft, problem)) }
+    hours.push(Hour(draft, step)) catch problem { problems.push(schedule.explain(draft, problem)) }
   }
 
   if not problems.is_empty() { fail Failure.impossible_hours(problems) }
@@ -111,7 +114,7 @@ fn run(options: Options) {
   claim before io.save_or_print(_, _) { fit_hours returned _ }
 
   refuse_to_overwrite_input(options)
-  hours = fit_hours(load(options.plan, text => plan.parse(text)))
+  hours = fit_hours(load(options.plan, text => plan.parse(text)), options.round)
   mornings = load_mornings(options, hours)
   reviews = review.review_show(hours, mornings, options.tolerance)
   warn_of_unused(mornings, reviews)

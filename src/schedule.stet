@@ -1,5 +1,5 @@
 // The fitted plan. Everything that's printed or drawn as planned comes from an `Hour`.
-import ./fit { Impossible }
+import ./fit { Impossible, Step }
 import ./plan { Draft, HourNumber, Segment }
 import ./times { Length, TimeOfDay }
 
@@ -28,7 +28,7 @@ pub type Hour { pub readonly number: HourNumber, pub readonly slots: List<Slot> 
 pub fn Hour.start(self) -> Int { @number * times.hour }
 pub fn Hour.end(self) -> Int { @start() + times.hour }
 
-pub fn Hour.new(draft: Draft) -> Hour {
+pub fn Hour.new(draft: Draft, step: Step = 1) -> Hour {
   // No segment is lost, added or put out of order.
   claim if succeeds {
     result.number == draft.number and result.slots.map(slot => slot.segment) == draft.segments
@@ -41,7 +41,7 @@ pub fn Hour.new(draft: Draft) -> Hour {
     }
   }
 
-  lengths = fit.fit_hour(draft.segments.map(segment => segment.timing))
+  lengths = fit.fit_hour(draft.segments.map(segment => segment.timing), step)
   var slots = List<Slot>(), start = draft.number * times.hour
   for at, segment in draft.segments {
     invariant start == draft.number * 3600 + lengths[..at].sum()
