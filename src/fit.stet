@@ -137,12 +137,44 @@ fn neediest(block: [Timing], lengths: [Int]) -> Size? {
 // is held between the multiples on either side of it, and settles on one if the others can still
 // make up the difference. Any that can't settle share what's left.
 fn round_off(block: [Timing], fitted: [Int], step: Step) -> List<Int> {
+  proved require are_in_limits(block, fitted)
+  claim result.sum() == fitted.sum() and are_in_limits(block, result)
+
+  // No length passes a multiple, so one that's round already stays as it is.
+  claim every i, length in fitted {
+    length.round_down(step) <= result[i] <= length.round_up(step)
+  }
+
+  claim if step == 1 or fitted.all(length => length % step == 0) { result == fitted }
+
+  // Every length goes to its nearest multiple, unless that would break one of the hour's rules.
+  spec ideal = range_list(0, block.size).map(i => ideal_length(block[i], fitted[i], step))
+  spec ideal_fits = ideal.sum() == fitted.sum() and are_in_limits(block, ideal)
+  claim if ideal_fits { result == ideal }
+
   room = fitted.sum()
   var narrowed = List.filled_by(block.size, at => between_multiples(block[at], fitted[at], step))
-  for (at, length) in moves_to_try(fitted, step) {
+  moves = moves_to_try(fitted, step)
+  for tried, (at, length) in moves {
+    invariant narrowed.size == block.size and least_time(narrowed) <= room <= most_time(narrowed)
+    invariant every i, timing in narrowed {
+      max(Int(block[i].shortest), fitted[i].round_down(step)) <= timing.shortest
+        and timing.longest <= min(Int(block[i].longest), fitted[i].round_up(step))
+    }
+
+    invariant if ideal_fits { are_in_limits(narrowed, ideal) }
+    invariant if ideal_fits {
+      every k in 0..tried {
+        narrowed[moves[k].0].shortest == narrowed[moves[k].0].longest
+      }
+    }
+
     timing = narrowed[at]
+    prove if ideal_fits { timing.shortest == timing.longest or length == ideal[at] }
     if length < timing.shortest or length > timing.longest { continue }
     narrowed[at] = Timing { ..timing, shortest: length, wanted: length, longest: length }
+    prove if ideal_fits { are_in_limits(narrowed, ideal) }
+    proof total_is_in_limits(narrowed, ideal)
     if refusal(narrowed, room) is not none { narrowed[at] = timing }
   }
 
@@ -158,15 +190,50 @@ fn between_multiples(timing: Timing, length: Length, step: Step) -> Timing {
 // Pairs the position of each length that isn't round with the multiple on each side of it. The
 // smallest moves come first, and up comes before down, so that exactly halfway goes up.
 fn moves_to_try(lengths: [Int], step: Step) -> List<(Size, Int)> {
+  claim every move in result { move.0 < lengths.size }
+  claim every at, length in lengths {
+    length % step == 0 or any move in result { move.0 == at }
+  }
+
+  // A length's first move is to its nearest multiple.
+  claim every k, move in result {
+    move.1 == nearest_multiple(lengths[move.0], step) or any j in 0..k { result[j].0 == move.0 }
+  }
+
   var moves = List<(Size, Int)>()
   for at, length in lengths {
+    invariant every move in moves {
+      move.0 < at and moves.has((move.0, nearest_multiple(lengths[move.0], step)))
+    }
+
     if length % step == 0 { continue }
+    prove nearest_multiple(length, step) == length.round_up(step)
+      or nearest_multiple(length, step) == length.round_down(step)
     moves.push((at, length.round_up(step)))
     moves.push((at, length.round_down(step)))
   }
 
-  moves.sorted_by(((at, multiple)) => ((multiple - lengths[at]).abs(), multiple < lengths[at]))
+  moves.sort_by(((at, multiple)) => ((multiple - lengths[at]).abs(), multiple < lengths[at]))
+  prove every move in moves { moves.has((move.0, nearest_multiple(lengths[move.0], step))) }
+  prove every move in moves {
+    move.1 == lengths[move.0].round_up(step) or move.1 == lengths[move.0].round_down(step)
+  }
+
+  moves
+}
+
+spec fn ideal_length(timing: Timing, fitted: Int, step: Step) -> Int {
+  if timing.shortest == timing.longest { fitted } else { nearest_multiple(fitted, step) }
+}
+
+spec fn nearest_multiple(length: Int, step: Step) -> Int {
+  over = length.floor_mod(step)
+  if 2 * over < step { length - over } else { length - over + step }
 }
 
 spec fn least_time(block: [Timing]) -> Int { block.sum(timing => Int(timing.shortest)) }
 spec fn most_time(block: [Timing]) -> Int { block.sum(timing => Int(timing.longest)) }
+
+proof fn total_is_in_limits(block: [Timing], lengths: [Int]) {
+  claim if are_in_limits(block, lengths) { least_time(block) <= lengths.sum() <= most_time(block) }
+}
