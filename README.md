@@ -60,6 +60,25 @@ A CSV file with a row for each segment, in running order.
 Between two fixed starts, the flexible segments all shrink or stretch by the same share of their
 wanted lengths, except where a min or a max stops one.
 
+## Round lengths
+`--round SECONDS`, from 1 to 300, takes each flexible segment from its fitted length to the nearest
+multiple of SECONDS, where it can. Exactly halfway goes up.
+
+    tmp/showclock examples/plan.csv examples/week.csv --round 30 --text
+
+Good Morning Lagos and the Music after it go from 1:47 and 6:13 to 2:00 and 6:00, or to 1:45 and
+6:15 with `--round 15`. A segment is flexible if the plan allows it more than one length, whether or
+not it has a `start`. An exact length stays as it's written. The rounded plan is the one that's
+shown, and that the mornings are judged against. Times from the logs are never rounded, and nor are
+the figures worked out from them, or the tolerance.
+
+Rounding never moves a fixed start, passes a min or a max, or makes an hour impossible. If the
+nearest multiples don't fit between two fixed starts, each length there stays between the multiples
+on either side of it. Moves to those multiples are tried smallest first, and each is made if the
+segments that aren't yet rounded can make up the difference. So a length may go the other way, or be
+left with the odd seconds. With `--round 60`, Paper Review (5:44) and Music (4:46) still have to
+fill 10:30, and get 5:30 and 5:00.
+
 ## The logs
 CSV files with a row for each segment that aired, under its name in the plan. A file may hold one
 morning or many.
@@ -133,15 +152,22 @@ With `--playout`:
   overrun is hidden. The hover text shows which rows it was given.
 
 ## What's proved, and what's tested
-Proved, for every hour as it was read from the plan:
+Proved, for every hour as it was read from the plan, with or without `--round`:
 - A fitted hour totals exactly 3,600 seconds, with every segment in its order and no gap or overlap.
 - A fixed segment starts exactly where it was fixed.
 - No segment is shorter than its minimum or longer than its maximum.
 - An hour is only called impossible if no choice of lengths could meet those rules.
 - Each impossible hour gets a message, and then no chart or report is written.
 
+Proved of `--round`, given the fitted lengths between two fixed starts:
+- If the flexible segments' nearest multiples fill the same time and are within their limits, those
+  are the lengths that they get.
+- No length goes past the multiple on either side of it. So one that's round already stays as it is,
+  and `--round 1` changes none.
+
 Proved, for the logs as they were read, of the findings that the report and the chart are given. With
 `--playout`, a line here is an airing, after any sharing:
+- The findings hold the same plan that the mornings were judged against.
 - A line of a log is matched to at most one segment, and only to one of its own name.
 - A matched line's overrun is the figure given above, and an unmatched line has none.
 - No overrun or callout is more than the segment ran beyond its planned length, or more than it
@@ -166,6 +192,9 @@ Proved of `--playout`, for the rows as they were named:
   no segment had two airings before it, none has after.
 - Given an hour's jingles and airings, the stretches found between segments are exactly the seconds
   when a jingle was on and no airing was, each once.
+
+Which lengths are rounded when the nearest multiples don't fit is only tested, and so is that
+`--round` reaches every part of each hour.
 
 Naming the rows is only tested, and so are which rows join, which namesakes are free and how many
 rows each takes. Sharing is compared with a slow model. Picking out each hour's jingles and airings,
