@@ -165,25 +165,27 @@ Proved of `--round`, given the fitted lengths between two fixed starts:
 - No length goes past the multiple on either side of it. So one that's round already stays as it is,
   and `--round 1` changes none.
 
-Proved, for the logs as they were read, of the findings that the report and the chart are given. With
-`--playout`, a line here is an airing, after any sharing:
-- The findings hold the same plan that the mornings were judged against.
-- A line of a log is matched to at most one segment, and only to one of its own name.
-- A matched line's overrun is the figure given above, and an unmatched line has none.
-- No overrun or callout is more than the segment ran beyond its planned length, or more than it
-  ended past its planned end.
-- A segment's airings are exactly the lines that were matched to it, at most one for each date.
-- A segment has a habit exactly when it overran on more than half of its airings, and at least two.
-  The figure that's called out is the median of its own overruns.
-- However the lines were matched, a segment is never called out for more mornings than had a line
-  of its name that would overrun it. So one bad morning is never a habit.
+Which lengths are rounded when the nearest multiples don't fit is only tested, and they may be fewer
+than could be. It's also only tested that `--round` reaches every part of each hour.
+
+Proved of how the mornings are judged, for the logs as they were read. An airing is one row of a
+log, or with `--playout`, a run of rows after joining and sharing:
+- The report and the chart are given the same plan that the mornings were judged against.
+- An airing is matched to at most one segment, and only to one of its own name.
+- A matched airing's overrun is as "What counts" says, and an unmatched one has none. So no overrun
+  or callout is more than an airing ran beyond its planned length, or ended past its planned end.
+- A segment counts one airing for each date on which any was matched to it, and no others.
+- A segment is called out exactly when it overran on more than half of those airings, and at least
+  two. The figure is the median of those overruns.
+- A segment is never called out for more mornings than had an airing of its name that would overrun
+  it. So one bad morning is never a habit.
 - A segment's usual lateness is the median over its airings.
 - A morning counts for every planned hour in which one of its rows, other than a jingle, was on air
   at half past.
 - In each hour that a morning counts for, a segment is exactly one of aired, "didn't air" and "not
-  logged". It aired if a line was matched to it, and otherwise it's as "What counts" says.
-- A move to a neighboring hour undoes no match. It joins one unmatched line to a segment of its name
-  that would be "didn't air", and never to one that's "not logged" or more than 15:00 away.
+  logged". It aired if an airing was matched to it, and otherwise it's as "What counts" says.
+- A move to a neighboring hour undoes no match. It joins one unmatched airing to a segment of its
+  name that would be "didn't air", and never to one that's "not logged" or more than 15:00 away.
 
 Proved of `--playout`, for the rows as they were named:
 - Every row that aired, except a jingle, is in exactly one airing, both before and after sharing.
@@ -193,19 +195,18 @@ Proved of `--playout`, for the rows as they were named:
 - Given an hour's jingles and airings, the stretches found between segments are exactly the seconds
   when a jingle was on and no airing was, each once.
 
-Which lengths are rounded when the nearest multiples don't fit is only tested, and so is that
-`--round` reaches every part of each hour.
+**It isn't proved that the right segment is blamed.** The proofs don't say that an airing is matched
+at all, or to which of several segments of its name, or that all its rows are that segment's own. A
+wrong choice can show as a "didn't air", or as an overrun for a segment that only started late.
 
-Naming the rows is only tested, and so are which rows join, which namesakes are free and how many
-rows each takes. Sharing is compared with a slow model. Picking out each hour's jingles and airings,
-and adding up and drawing the stretches, are tried on examples.
-
-The proofs don't say that a line is matched at all, or to which of several segments of its name. A
-wrong choice could still show as an overrun or a "didn't air", as the limits above say. That choice
-is only tested: against a search of every pairing, and on generated shows with a long hold-up, a
+Matching is tested against a search of every pairing, and on generated shows with a long hold-up, a
 power cut or a special, lateness that builds up, jingles, and segments that were dropped, cut short
-or out of order. It's also only tested that a move to a neighboring hour is found, and that none is
+or out of order. It's only tested that a move to a neighboring hour is found, and that none is
 guessed at among several remarks of one name.
+
+With `--playout`, naming the rows is only tested, and so are which rows join, which namesakes are
+free and how many rows each takes. Sharing is compared with a slow model. Picking out each hour's
+jingles and airings, and adding up and drawing the stretches, are tried on examples.
 
 The drawing is only tested. The plan ring, pins, red arcs and callouts are measured back out of the
 SVG for generated shows, and the drift band and labels are tried on examples. Also only tested are
