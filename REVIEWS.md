@@ -71,3 +71,77 @@ Already in README.md or NOTES.md:
   exactly but 30 minutes early or an hour late, gets two.
 - **A hidden overrun:** 14:00 of calls for a planned 10:00, with a news flash in the middle; and,
   without `--playout`, 3:00 of Ads for a planned 2:00, logged in two rows.
+
+## 2027-01-07, a second review, at f492bc1
+Two more bugs, and neither needs an option. The code hasn't changed since the review above.
+
+### What was tried, all on the built program
+- Four charts, looked at through librsvg: the example, 22 mornings with every segment called out,
+  14 callouts on one side with long names, and rows that overlap or pass the hour. All were legible.
+- 13,500 generated mornings whose lengths are all a few seconds off, most with two mishaps at once:
+  an overrun, a swap, a drop, a hole in the log, an extra namesake, or the previous show's rows. The
+  plans were the example, a copy with unique names, four like hours, and two with an hour between.
+- Logs that begin or end on a segment that ran long, for each of the example's segments.
+- Fitting: 2,400 random hours, each length within 3 seconds of its exact share.
+- The example's rows shuffled among three files, other time zones, and 20 runs saving to one file at
+  once. Each gave the same chart. Ten years of mornings took about a second.
+
+### Bugs
+**1. When a break is held for the news, the news "didn't air".**
+
+    hour,segment,kind,start,length,min,max
+    6,Calls,calls,,58:00,,
+    6,Ads,ads,,2:00,,
+    7,News,news,0:00,5:00,,
+    7,Music,music,,55:00,,
+
+    date,start,length,segment
+    2027-01-04,06:00:00,60:00,Calls
+    2027-01-04,07:00:00,5:01,News
+    2027-01-04,07:05:01,2:00,Ads
+    2027-01-04,07:07:01,52:59,Music
+
+- Right: all four aired, with no remark. The news began exactly at its fixed start, and a break
+  that's held for the news is README.md's own example of a move. That's the answer if it runs 5:00.
+- Seen: "didn't air: News, planned for 07:00:00" and "not in the plan: News, 5:01 from 07:00:00".
+  It's the same at 4:59. At 6:00 on two mornings, it's drawn gray and loses its +1:00 callout.
+- It's common. On examples/plan.csv, with the 06:58 Ads held and the news within 10 seconds of its
+  length, it hit 475 of 500 mornings, or 220 if the Ads varied as much. Unique names don't help, and
+  nor does `--playout`. NOTES.md's rule on an out-of-order segment's hour allows it.
+
+**2. A log that ends or begins on an overrun can call aired and unlogged segments "didn't air".**
+With examples/plan.csv:
+
+    date,start,length,segment
+    2027-01-04,06:00:00,5:00,World News
+    2027-01-04,06:05:00,1:47,Good Morning Lagos
+    2027-01-04,06:06:47,6:13,Music
+    2027-01-04,06:13:00,2:00,Ads
+    2027-01-04,06:15:00,2:00,Traffic
+    2027-01-04,06:17:00,5:44,Paper Review
+    2027-01-04,06:22:44,6:00,Music
+
+- Right: the 06:22:44 Music overran by 1:14, and all from 06:30 on is "not logged". Every row began
+  on time to the second, and the log ends at 06:28:44. It's read that way if the last row is 5:52.
+- Seen: from 5:53, that row is taken for the 06:51 Music, 28:16 early, and its overrun is lost.
+  Seven segments "didn't air", among them the 06:22:44 Music itself and the 06:43 Ads.
+- If the log begins with that row and goes on 1:14 late, it's taken for the 06:06:47 Music. Four
+  segments then "didn't air", among them the 06:13 Ads, from before the log began.
+- NOTES.md's ranking of readings allows this. But README.md warns of mistaken namesakes only when
+  one is dropped or moved, and here none is.
+
+### For the owner to decide
+Each of these was seen, breaks no written rule, and could hurt. Should any of them change?
+- **Closing segments that swap can lose one.** If a late example airs its 07:57 Ads on time and its
+  07:51 Music from 08:00:00, that Music "didn't air", and its row isn't listed. At 07:59:59 it aired.
+- **One dropped break can make a held one "didn't air".** If the 06:13 Ads are dropped, the 06:58
+  Ads that air at 07:05 aren't found, though only they are within 15:00.
+- **A nearby namesake can hide a habit.** A 0:10 Traffic teaser is matched in place of the 4:00 of
+  Traffic after it, planned as 2:00. So is the previous show's 05:55 World News, in place of our own
+  that starts on time and runs 1:00 long. The real one is "not in the plan", with no callout.
+- **An overlapping row can hide a red arc.** An unplanned music bed under the calls paints them and
+  their overrun dark gray. The callout still counts that morning.
+- **A length in the wrong unit gets no warning.** If a spreadsheet saves a log's 5:00 as 05:00:00,
+  the news is called out for "+295:00".
+- **`-o` with its name forgotten replaces a log.** `showclock plan.csv -o mon.csv tue.csv wed.csv`,
+  as `-o logs/*.csv` would give, saves the chart over mon.csv without a word.
