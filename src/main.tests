@@ -146,6 +146,28 @@ test "an input is never overwritten" with scenarios {
   })
 }
 
+test "a log isn't lost when the chart's name is forgotten" with scenarios {
+  monday = """
+    date,start,length,segment
+    2027-01-04,06:00:00,6:00,News
+    2027-01-04,06:06:00,54:00,Music
+    """
+  stdout = """
+    The 06:00 hour, 2 mornings
+    start            segment  length  aired  usual start  habitual overrun
+    06:00:00  fixed  News       5:00      2         0:00  +1:00 on 2 of 2 mornings
+    06:05:00         Music     55:00      2        +1:00
+
+    """
+  with_tool(() => {
+    write_file("plan.csv", "{plan_header}6,News,news,0:00,5:00,,\n6,Music,music,,55:00,,\n")
+    write_file("mon.csv", monday)
+    write_file("tue.csv", monday.replace("2027-01-04", "2027-01-05"))
+    expect run_command("plan.csv -o mon.csv tue.csv") == refused("--out would overwrite mon.csv")
+    expect run_command("plan.csv mon.csv tue.csv --text") == CommandResult { stdout }
+  })
+}
+
 test "whatever fails, the saved chart is the old one or the new one" with scenarios {
   with_tool(() => {
     write_file("clock.svg", "last week's")
