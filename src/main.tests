@@ -1,5 +1,8 @@
 // These tests run the real main on a simulated machine.
-import server/scenarios { CommandResult, check_all_or_nothing, read_file, run_command, write_file }
+import file_details
+import server/scenarios {
+  CommandResult, check_all_or_nothing, main_host, read_file, run_command, write_file,
+}
 import ./protractor
 
 const plan_header = "hour,segment,kind,start,length,min,max\n"
@@ -165,6 +168,47 @@ test "a log isn't lost when the chart's name is forgotten" with scenarios {
     write_file("tue.csv", monday.replace("2027-01-04", "2027-01-05"))
     expect run_command("plan.csv -o mon.csv tue.csv") == refused("--out would overwrite mon.csv")
     expect run_command("plan.csv mon.csv tue.csv --text") == CommandResult { stdout }
+  })
+}
+
+test "--out replaces any file but a CSV one, however it's reached" with scenarios {
+  (name, is_kept) = each(
+    ("mon.csv", true),
+    ("MON.CSV", true),
+    ("clock.svg.cSv", true),
+    (".csv", true),
+    ("clock.svg", false),
+    ("mon.csv.txt", false),
+    ("moncsv", false),
+  )
+  with_tool(() => {
+    main_host().edit_disk(disk => {
+      with Fs, Disk, FileInfo, FileControl = edit disk {
+        file_details.make_symlink(system.any_path(name), "link") catch e { panic("{e}") }
+        file_details.make_symlink("link", "latest.svg") catch e { panic("{e}") }
+      }
+    })
+
+    for out in [name, "./{name}", "link", "latest.svg"] {
+      for command in ["plan.csv", "plan.csv log.csv --text"] {
+        write_file(name, "before")
+        ran = run_command("{command} -o {out}")
+        if is_kept {
+          expect read_file(name) == "before"
+          expect ran.exit_code == 2 and ran.stdout == "" and ran.stderr.contains(name)
+        } else {
+          expect ran == CommandResult {} and read_file(name) == run_command(command).stdout
+        }
+      }
+    }
+  })
+}
+
+test "a name that ends in .csv can be saved to while it's free" with scenarios {
+  with_tool(() => {
+    expect run_command("plan.csv -o new.csv") == CommandResult {}
+    expect run_command("plan.csv --text -o new.csv") == refused("--out would overwrite new.csv")
+    expect read_file("new.csv") == run_command("plan.csv").stdout
   })
 }
 
