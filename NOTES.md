@@ -25,6 +25,7 @@
 12. Without `--round`, or with `--round 1`, every length is as it was fitted.
 13. `--round` doesn't change an hour whose flexible lengths are all round already.
 14. The mornings are judged against the same plan that's shown.
+15. `-o` never replaces a `.csv` file.
 
 ## Other rules
 - An hour is also impossible if it would leave dead air, or if its fixed starts are out of order.
@@ -59,7 +60,8 @@
   morning is one calendar date, in the same local time as the plan.
 - "Usual" lateness and a callout's figure are medians, and the lower of two in the middle. A
   callout's is taken over just the mornings that overran.
-- `--out` refuses to name one of the inputs.
+- `--out` refuses to name one of the inputs. It refuses a link to a file if either name ends in
+  `.csv`. It looks once, as the command starts, and a `.csv` name that's free then may be saved to.
 
 With `--round`:
 - Of two equal moves that can't both be made, one up comes before one down, and then the earlier

@@ -13,6 +13,8 @@ table, and lists what was dropped, not logged or unplanned. `--tolerance 30` let
 seconds long before that counts as an overrun, in place of 15.
 
 It exits with 1 if an hour is impossible, 2 for a bad file or option, and 3 if it can't write.
+`-o` replaces an earlier chart or report, but refuses, with exit 2, to replace an input or any file
+whose name ends in `.csv`, in upper or lower case.
 
 ## Reading a face
 From the center outward:

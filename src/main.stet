@@ -1,5 +1,6 @@
 // The command: it reads the files, and prints or saves what the other modules make of them.
 import cli
+import file_details
 import io
 import system
 import ./airings
@@ -109,11 +110,35 @@ fn refuse_to_overwrite_input(options: Options) {
   }
 }
 
+// With the chart's name forgotten, `-o` takes the first log, which then isn't among the inputs.
+fn refuse_to_overwrite_csv(out: Path?) {
+  path = out else return
+  replaced = names_replaced(path) catch e { fail Failure.bad_input("{e.unquoted()}") }
+  if replaced.first_where(name => name.lower_ascii().ends_with(".csv")) is some(name) {
+    fail Failure.bad_input("--out would overwrite {name}")
+  }
+}
+
+// The names of the file that a save would replace, if there is one. A save follows links.
+fn names_replaced(path: Path) -> List<Text> {
+  if io.stat(path)?.kind != :file { return [] }
+
+  // A link that's denied here is one that a save won't replace anything through. It may lead to a
+  // standard stream, which can still be written.
+  target = file_details.resolve_link(path) catch io.Error { reason: :denied, .. } { path }
+  [path.display(), target.display()]
+}
+
 fn run(options: Options) {
   // If any hour is impossible, nothing is written.
   claim before io.save_or_print(_, _) { fit_hours returned _ }
 
+  // No file is written unless it passed the check for CSV files.
+  claim before io.save_or_print(out, _) { refuse_to_overwrite_csv(out) returned _ }
+  claim never uses files except [files.read, io.save_or_print]
+
   refuse_to_overwrite_input(options)
+  refuse_to_overwrite_csv(options.out?.path())
   hours = fit_hours(load(options.plan, text => plan.parse(text)), options.round)
   mornings = load_mornings(options, hours)
   reviews = review.review_show(hours, mornings, options.tolerance)

@@ -29,6 +29,17 @@ expect_text out '55:00'
 expect_exit 0 "$PROGRAM" plan.csv -o clock.svg
 expect_text clock.svg '</svg>'
 
+mkdir logs
+echo kept > logs/mon.csv
+ln -s logs/mon.csv latest.svg
+expect_exit 2 "$PROGRAM" plan.csv -o latest.svg
+expect_text err logs/mon.csv
+expect_text logs/mon.csv kept
+
+ln -s /dev/stdout screen
+expect_exit 0 "$PROGRAM" plan.csv -o screen
+expect_text out '</svg>'
+
 expect_exit 2 "$PROGRAM" missing
 expect_text err 'no such file or folder'
 
