@@ -1206,3 +1206,41 @@ test "--round takes only a whole number from 1 to 300" with scenarios {
     }
   })
 }
+
+test "the news aired, and keeps its callout, when a break is held for it" with scenarios {
+  planned = """
+    hour,segment,kind,start,length,min,max
+    6,Calls,calls,,58:00,,
+    6,Ads,ads,,2:00,,
+    7,News,news,0:00,5:00,,
+    7,Music,music,,55:00,,
+    """
+  log = """
+    date,start,length,segment
+    2027-01-04,06:00:00,60:00,Calls
+    2027-01-04,07:00:00,6:00,News
+    2027-01-04,07:06:00,2:00,Ads
+    2027-01-04,07:08:00,52:00,Music
+    2027-01-05,06:00:00,60:00,Calls
+    2027-01-05,07:00:00,6:00,News
+    2027-01-05,07:06:00,2:00,Ads
+    2027-01-05,07:08:00,52:00,Music
+    2027-01-06,06:00:00,60:00,Calls
+    2027-01-06,07:00:00,5:01,News
+    2027-01-06,07:05:01,2:00,Ads
+    2027-01-06,07:07:01,52:59,Music
+    """
+  stdout = """
+    The 06:00 hour, 3 mornings
+    start       segment  length  aired  usual start  habitual overrun
+    06:00:00    Calls     58:00      3         0:00  +2:00 on 3 of 3 mornings
+    06:58:00    Ads        2:00      3        +8:00
+
+    The 07:00 hour, 3 mornings
+    start            segment  length  aired  usual start  habitual overrun
+    07:00:00  fixed  News       5:00      3         0:00  +1:00 on 2 of 3 mornings
+    07:05:00         Music     55:00      3        +3:00
+
+    """
+  check_report(planned, log, stdout)
+}
