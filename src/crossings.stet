@@ -5,8 +5,14 @@ part of review
 const furthest_crossing = 15 * 60
 
 fn match_crossings(hours: [Hour], morning: Morning, matched: Ring, tolerance: Seconds) -> Ring {
+  proved require every i in 1..hours.size { hours[i - 1].number < hours[i].number }
   proved require is_reading_of(matched, morning, tolerance)
   claim is_reading_of(result, morning, tolerance) and only_adds_crossings(matched, result)
+
+  // No hour reports what's plainly one segment as both "didn't air" and "not in the plan".
+  claim every hour in hours {
+    every item in result.items { not is_reported_twice(item, hour, result) }
+  }
 
   // No pair of remarks is left that could have been joined.
   claim every item in result.items { crossed_from(hours, result, item) is none }
@@ -24,6 +30,16 @@ fn match_crossings(hours: [Hour], morning: Morning, matched: Ring, tolerance: Se
   }
 
   ring
+}
+
+// The item is its hour's only "not in the plan" of its name, and is near the only "didn't air".
+spec fn is_reported_twice(item: Item, hour: Hour, ring: Ring) -> Bool {
+  name = item.entry.name.key
+  dropped = hour.slots.filter(slot => slot.segment.name.key == name and ring.fate(slot) is :dropped)
+  item.is_unplanned_in(hour)
+    and ring.items.count(other => other.is_unplanned_in(hour) and other.entry.name.key == name) == 1
+    and dropped.size == 1
+    and -900 <= item.entry.start - dropped[0].start <= 900
 }
 
 // No match is undone, and a new one is with a free slot, whose start is at most 15:00 away.

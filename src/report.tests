@@ -148,3 +148,18 @@ test "a log that ends with a held break says nothing of the hour that it aired i
   aired = [("Calls", 3420)] + closing + [("Ads", 60)]
   expect remarks_on(around_seven([("Ads", 60)], []), rows_from(six, aired)) == []
 }
+
+type Tweak = Int where -5 <= it <= 5
+
+// The matching keeps the closest lengths in order, so any of these may be the one that's left over.
+test "segments near the top of the hour are all found, whatever their order and lengths" (
+  changes: [(Steps, Tweak); 6],
+) {
+  parts = closing + opening
+  shuffled = List
+    .filled_by(6, at => (changes[at].0, (parts[at].0, parts[at].1 + changes[at].1)))
+    .sorted_by(placed => placed.0)
+    .map(placed => placed.1)
+  aired = [("Calls", 3420)] + shuffled + [("Music", 3420)]
+  expect remarks_on(around_seven([], []), rows_from(six, aired)) == []
+}

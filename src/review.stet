@@ -248,6 +248,7 @@ spec fn is_reading_of(ring: Ring, morning: Morning, tolerance: Int) -> Bool {
 
 // `slots` are those of all the `hours`.
 fn read_morning(hours: [Hour], slots: [Slot], morning: Morning, tolerance: Seconds) -> Ring {
+  proved require every i in 1..hours.size { hours[i - 1].number < hours[i].number }
   proved require every entry in morning.entries { airings.is_well_formed(entry) }
   claim is_from(result, morning)
     and is_fair(result, tolerance)
