@@ -26,6 +26,8 @@
 13. `--round` doesn't change an hour whose flexible lengths are all round already.
 14. The mornings are judged against the same plan that's shown.
 15. `-o` never replaces a `.csv` file.
+16. No hour reports one name as both "didn't air" and "not in the plan", once each, with starts at
+    most 15:00 apart, unless sharing left it so.
 
 ## Other rules
 - An hour is also impossible if it would leave dead air, or if its fixed starts are out of order.
@@ -52,9 +54,9 @@
   late segment whose name has aired less often than was planned. What's unplanned there isn't listed.
 - A morning counts for an hour if it aired one of its segments, began something unplanned in it, or
   was on air at half past. If it counts for none, a warning says so.
-- A segment that moved to a neighboring hour is an airing like any other. It doesn't make the
-  morning count for the hour that it moved to. It can turn a "not logged" into a "didn't air", which
-  may then be found to have moved too.
+- A segment that moved is an airing like any other. It doesn't make the morning count for a
+  neighboring hour that it moved to. It can turn a "not logged" into a "didn't air", which may then
+  be found to have moved too, again within its own hour first.
 - A log row of length 0:00 didn't air. It skips every namesake that's planned within 5:00 of it.
   Other rows may overlap, but the same name, as logged, at the same date and time is refused. A
   morning is one calendar date, in the same local time as the plan.

@@ -36,9 +36,10 @@ first row starts, if nothing planned before it aired. Any other "didn't air". Ro
 count toward those two times, but a segment with one of its name at most 5:00 from its planned
 start was skipped, and "didn't air".
 
-**A segment that moved to a neighboring hour,** like a break that's held for the news, counts for
-its planned hour. A "didn't air" and a "not in the plan" of one name are joined in this way if their
-starts are at most 15:00 apart, and each is the only remark of its sort for that name in its hour.
+**A segment that moved,** like a break that's held for the news, counts for its planned hour. A
+"didn't air" and a "not in the plan" of one name are joined in this way if their starts are at most
+15:00 apart, and each is the only remark of its sort for that name in its hour. Those of the same
+hour are joined first, and then those of neighboring hours.
 
 ## The plan
 A CSV file with a row for each segment, in running order.
@@ -186,8 +187,10 @@ log, or with `--playout`, a run of rows after joining and sharing:
   at half past.
 - In each hour that a morning counts for, a segment is exactly one of aired, "didn't air" and "not
   logged". It aired if an airing was matched to it, and otherwise it's as "What counts" says.
-- A move to a neighboring hour undoes no match. It joins one unmatched airing to a segment of its
-  name that would be "didn't air", and never to one that's "not logged" or more than 15:00 away.
+- Joining two remarks undoes no match. It gives one unmatched airing to a segment of its name that
+  would be "didn't air", and never to one that's "not logged" or more than 15:00 away.
+- Until rows are shared, no hour is left with one name as both "didn't air" and "not in the plan",
+  once each, with starts at most 15:00 apart.
 
 Proved of `--playout`, for the rows as they were named:
 - Every row that aired, except a jingle, is in exactly one airing, both before and after sharing.
@@ -203,8 +206,8 @@ wrong choice can show as a "didn't air", or as an overrun for a segment that onl
 
 Matching is tested against a search of every pairing, and on generated shows with a long hold-up, a
 power cut or a special, lateness that builds up, jingles, and segments that were dropped, cut short
-or out of order. It's only tested that a move to a neighboring hour is found, and that none is
-guessed at among several remarks of one name.
+or out of order. It's only tested that a move to a neighboring hour is found, that the same hour comes
+first, and that no move is guessed at among several remarks of one name.
 
 With `--playout`, naming the rows is only tested, and so are which rows join, which namesakes are
 free and how many rows each takes. Sharing is compared with a slow model. Picking out each hour's

@@ -1,8 +1,11 @@
-// Finds the segments that moved to a neighboring hour, as a break does when it's held for the news.
-// It works on what the matching left over, which would otherwise be listed as two remarks.
+// Finds the segments that crossed others, as a break does when it's held for the news. It works on
+// what the matching left over, which would otherwise be listed as two remarks.
 part of review
 
 const furthest_crossing = 15 * 60
+
+// Where a segment was planned, as seen from the hour that it aired in. The first is preferred.
+type Origin = same_hour | neighboring_hour
 
 fn match_crossings(hours: [Hour], morning: Morning, matched: Ring, tolerance: Seconds) -> Ring {
   proved require every i in 1..hours.size { hours[i - 1].number < hours[i].number }
@@ -15,21 +18,29 @@ fn match_crossings(hours: [Hour], morning: Morning, matched: Ring, tolerance: Se
   }
 
   // No pair of remarks is left that could have been joined.
-  claim every item in result.items { crossed_from(hours, result, item) is none }
+  claim every origin: Origin {
+    every item in result.items { crossed_from(origin, hours, result, item) is none }
+  }
 
   // A skipped segment that turns up widens the coverage, so a neighbor that was "not logged" may
   // now be dropped, and have a crossing of its own. Each round leaves fewer items unplanned.
   var ring = matched
-  while ring.items.any(item => crossed_from(hours, ring, item) is not none) {
+  while next_origin(hours, ring) is some(origin) {
     invariant is_reading_of(ring, morning, tolerance) and only_adds_crossings(matched, ring)
 
     ring = whole_ring(morning, ring.items.map(item => {
-      slot = crossed_from(hours, ring, item) else return item
+      slot = crossed_from(origin, hours, ring, item) else return item
       Item { ..item, slot, overrun: drift.overrun(slot, item.entry, tolerance) }
     }))
   }
 
   ring
+}
+
+fn next_origin(hours: [Hour], ring: Ring) -> Origin? {
+  Origin.all.first_where(origin => {
+    ring.items.any(item => crossed_from(origin, hours, ring, item) is not none)
+  })
 }
 
 // The item is its hour's only "not in the plan" of its name, and is near the only "didn't air".
@@ -54,19 +65,21 @@ spec fn only_adds_crossings(before: Ring, after: Ring) -> Bool {
 }
 
 // Returns the slot that an unplanned item moved from, if that takes no guessing.
-fn crossed_from(hours: [Hour], ring: Ring, item: Item) -> Slot? {
+fn crossed_from(origin: Origin, hours: [Hour], ring: Ring, item: Item) -> Slot? {
   claim if result is some(slot) {
     item.slot is none
       and ring.fate(slot) is :dropped
       and item.entry.name.key == slot.segment.name.key
       and -900 <= item.entry.start - slot.start <= 900
-      and (item.entry.start / 3600 - slot.start / 3600).abs() == 1
+      and (item.entry.start / 3600 - slot.start / 3600).abs()
+        == if origin is :same_hour { 0 } else { 1 }
   }
 
   entry = item.entry
   aired_in = try hours.first_where(hour => item.is_unplanned_in(hour))
   nearer_neighbor = aired_in.number + if entry.start % times.hour < times.hour / 2 { -1 } else { 1 }
-  planned_in = try hours.first_where(hour => hour.number == nearer_neighbor)
+  number = if origin is :same_hour { Int(aired_in.number) } else { nearer_neighbor }
+  planned_in = try hours.first_where(hour => hour.number == number)
   [slot] = planned_in.slots.filter(
     slot => slot.segment.name.key == entry.name.key and ring.fate(slot) is :dropped
   ) else return none
@@ -79,9 +92,15 @@ fn crossed_from(hours: [Hour], ring: Ring, item: Item) -> Slot? {
 }
 
 // Two items never take the same slot, which would hide one of them.
-pub proof fn crossings_are_distinct(hours: [Hour], ring: Ring, first: Size, second: Size) {
+pub proof fn crossings_are_distinct(
+  origin: Origin,
+  hours: [Hour],
+  ring: Ring,
+  first: Size,
+  second: Size,
+) {
   require first < second < ring.items.size
-  claim if crossed_from(hours, ring, ring.items[first]) is some(slot) {
-    crossed_from(hours, ring, ring.items[second]) != slot
+  claim if crossed_from(origin, hours, ring, ring.items[first]) is some(slot) {
+    crossed_from(origin, hours, ring, ring.items[second]) != slot
   }
 }

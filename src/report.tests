@@ -163,3 +163,48 @@ test "segments near the top of the hour are all found, whatever their order and 
   aired = [("Calls", 3420)] + shuffled + [("Music", 3420)]
   expect remarks_on(around_seven([], []), rows_from(six, aired)) == []
 }
+
+// In these, Ads air at 07:00 among segments of the hour before, so the matching leaves them over.
+test "two remarks of one hour are joined up to 15:00 apart" {
+  (guest, is_joined) = each((720, true), (721, false))
+  hours = around_seven([], [("Guest", guest), ("Ads", 60)])
+  aired = [("Calls", 3600), ("Ads", 60)] + closing + opening + [("Guest", guest), ("Music", 2400)]
+  remarks: List<Text> = [
+    "didn't air: Ads, planned for 07:15:01",
+    "not in the plan: Ads, 1:00 from 07:00:00",
+  ]
+  expect remarks_on(hours, rows_from(six, aired)) == if is_joined { [] } else { remarks }
+}
+
+test "they aren't joined if the hour has another of either sort" {
+  ads = ("Ads", 60)
+  rest = closing + opening + [("Music", 3000)]
+  expect remarks_on(around_seven([], [ads, ads]), rows_from(six, [("Calls", 3600), ads] + rest))
+    == [
+      "didn't air: Ads, planned for 07:03:00",
+      "didn't air: Ads, planned for 07:04:00",
+      "not in the plan: Ads, 1:00 from 07:00:00",
+    ]
+  expect remarks_on(around_seven([], [ads]), rows_from(six, [("Calls", 3600), ads, ads] + rest))
+    == [
+      "didn't air: Ads, planned for 07:03:00",
+      "not in the plan: Ads, 1:00 from 07:00:00",
+      "not in the plan: Ads, 1:00 from 07:01:00",
+    ]
+}
+
+test "the same hour comes before a neighbor, though the neighbor's segment is nearer" {
+  ads = ("Ads", 60)
+  aired = [("Quiz", 180)]
+    + closing[..2]
+    + [ads]
+    + closing[2..]
+    + opening
+    + [("Guest", 300), ("Music", 3000)]
+  hours = around_seven([ads, ("Quiz", 60), ads], [("Guest", 300), ads])
+  expect remarks_on(hours, rows_from(seven - 300, aired)) == [
+    "not logged: Calls, planned for 06:00:00",
+    "not logged: Ads, planned for 06:54:00",
+    "didn't air: Ads, planned for 06:56:00",
+  ]
+}
