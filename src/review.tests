@@ -288,3 +288,36 @@ test "wherever the log of an early show stops, each of its lines is found" (
   expect verdicts(hours, slots.map(slot => as_planned(slot, late: -early)))
     == slots.map(slot => (Int(slot.start), 0))
 }
+
+type Quarter = Int where 0 <= it < 8
+
+// Each quarter of two hours opens with Music, and the log runs from one Music to another.
+test "a log that begins or ends on an overrun is read as it aired" (
+  music: [Minutes; 8],
+  ends: (Quarter, Quarter),
+  overruns: (ShortMinutes?, ShortMinutes?),
+) {
+  talks = List.filled_by(8, at => "Talk {at}")
+  parts = List.filled_by(16, at => {
+    if at % 2 == 0 {
+      ("Music", music[at / 2] * 60)
+    } else {
+      (talks[at / 2][..], 900 - music[at / 2] * 60)
+    }
+  })
+
+  hours = [hour_of(6, parts[..8]), hour_of(7, parts[8..])]
+  (first, last) = (2 * min(ends.0, ends.1), 2 * max(ends.0, ends.1))
+  slots = hours.flat_map(hour => copy hour.slots)
+  var aired = List<(Str, Int)>(), expected = List<(Int, Int)>()
+  for at in first..=last {
+    minutes = if at == first { overruns.0 } else if at == last { overruns.1 } else { none }
+
+    // The half minute keeps it from having a namesake's length, which a log couldn't tell apart.
+    added = if minutes is some(whole) { whole * 60 - 30 } else { 0 }
+    aired.push((parts[at].0, parts[at].1 + added))
+    expected.push((Int(slots[at].start), added))
+  }
+
+  expect verdicts(hours, back_to_back(slots[first].start, aired)) == expected
+}
