@@ -38,7 +38,9 @@
   no two may have the same heading.
 - A morning is matched in order. The reading with the most matches wins, then the one closest to the
   planned lengths, then the one that covers the most planned time, then the one closest to the
-  planned starts.
+  planned starts. Its first and last matched airings are then looked at again, as README.md says.
+- For that second look, "didn't air" is counted over all the hours that the morning would count for,
+  before any remarks are joined. A morning's only matched airing is both its first and its last.
 - An entry has to start less than 30 minutes from its segment's planned start. On the late side, the
   furthest that the show may have been behind so far that morning is added to that.
 - After a gap or something unplanned, a show is taken to have gone back to the clock. It's read as

@@ -36,6 +36,16 @@ first row starts, if nothing planned before it aired. Any other "didn't air". Ro
 count toward those two times, but a segment with one of its name at most 5:00 from its planned
 start was skipped, and "didn't air".
 
+**A log that begins or ends on an overrun** could have that airing taken for a distant namesake
+that's closer in length. So before the joins and the sharing below, a morning's first matched
+airing, and then its last, goes to an unmatched namesake if all of these hold:
+- Its length is more than 5 seconds from its present segment's.
+- The two segments' planned starts are more than 10:00 apart, with nothing matched between them.
+- The namesake's planned start is nearer to the airing's start.
+- That leaves fewer "didn't air".
+
+Of several, it takes the nearest, and then the earlier.
+
 **A segment that moved,** like a break that's held for the news, counts for its planned hour. A
 "didn't air" and a "not in the plan" of one name are joined in this way if their starts are at most
 15:00 apart, and each is the only remark of its sort for that name in its hour. Those of the same
@@ -134,6 +144,10 @@ when a jingle was on and no airing was is drawn as unplanned, and totaled for ea
   the second Link of Link, Ads, Link, Ads, and its first is taken for the second, then one break
   "didn't air" and the other overran. Give each its own name in the plan and the logs, such as
   "Link 1" and "Link 2".
+- **Which namesake a log begins or ends on is a guess.** A show that opens 12:00 late with its first
+  Music, runs it 6 seconds over and skips the 06:12 Music is taken to have aired that one, which may
+  be blamed. And an overrun can still be lost if it brings an airing within 5 seconds of a
+  namesake's length, or if the two are at most 10:00 apart. Give each its own name.
 - **A show that's 30 minutes early, or about an hour late, may not be followed.** Leave that morning
   out, or run it against a copy of the plan with that day's times.
 - **The next show's rows can pass for dropped closing segments.** End the log with your own show, or
@@ -187,6 +201,8 @@ log, or with `--playout`, a run of rows after joining and sharing:
   at half past.
 - In each hour that a morning counts for, a segment is exactly one of aired, "didn't air" and "not
   logged". It aired if an airing was matched to it, and otherwise it's as "What counts" says.
+- The second look at a log's ends leaves no matched airing unmatched, gives no segment a second
+  airing, and changes nothing unless that leaves fewer "didn't air", before joins and sharing.
 - Joining two remarks undoes no match. It gives one unmatched airing to a segment of its name that
   would be "didn't air", and never to one that's "not logged" or more than 15:00 away.
 - Until rows are shared, no hour is left with one name as both "didn't air" and "not in the plan",
@@ -207,7 +223,8 @@ wrong choice can show as a "didn't air", or as an overrun for a segment that onl
 Matching is tested against a search of every pairing, and on generated shows with a long hold-up, a
 power cut or a special, lateness that builds up, jingles, and segments that were dropped, cut short
 or out of order. It's only tested that a move to a neighboring hour is found, that the same hour comes
-first, and that no move is guessed at among several remarks of one name.
+first, and that no move is guessed at among several remarks of one name. So is when an end of a log
+goes to a namesake, and to which.
 
 With `--playout`, naming the rows is only tested, and so are which rows join, which namesakes are
 free and how many rows each takes. Sharing is compared with a slow model. Picking out each hour's

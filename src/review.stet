@@ -1,5 +1,5 @@
 // Sets every morning beside the plan, an hour at a time. The report and the chart both show this.
-part crossings, sharing, proofs/review
+part crossings, ends, sharing, proofs/review
 
 import time
 import ./airings
@@ -267,7 +267,9 @@ fn read_morning(hours: [Hour], slots: [Slot], morning: Morning, tolerance: Secon
     }
   }
 
-  matched = match_crossings(hours, morning, match_morning(slots, morning, tolerance), tolerance)
+  lined_up = match_morning(slots, morning, tolerance)
+  rematched = rematch_ends(hours, slots, morning, lined_up, tolerance)
+  matched = match_crossings(hours, morning, rematched, tolerance)
   proof flat_map_same(matched.items, item => item.entry.rows, morning.entries, entry => entry.rows)
   spec items = matched.items
   ring = share_airings(slots, morning, matched, tolerance)
