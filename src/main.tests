@@ -1391,3 +1391,42 @@ test "a first airing within 5 seconds of its segment's length is that one, howev
     """
   check_report(planned, log, stdout)
 }
+
+test "a late start isn't an overrun, though the opening songs run together" with scenarios {
+  planned = """
+    hour,segment,kind,start,length,min,max
+    6,Music,music,,3:00,,
+    6,Link,other,,1:00,,
+    6,Music,music,,6:00,,
+    6,Calls,calls,,50:00,,
+    """
+  names = "logged,segment\nMUS *,Music\n"
+  log = """
+    date,start,length,segment
+    2027-01-04,06:03:00,3:00,MUS A
+    2027-01-04,06:06:00,3:00,MUS B
+    2027-01-04,06:09:00,3:00,MUS C
+    2027-01-04,06:12:00,48:00,Calls
+    2027-01-05,06:03:00,3:00,MUS A
+    2027-01-05,06:06:00,3:00,MUS B
+    2027-01-05,06:09:00,3:00,MUS C
+    2027-01-05,06:12:00,48:00,Calls
+    2027-01-06,06:15:00,3:00,MUS A
+    2027-01-06,06:18:00,3:00,MUS B
+    2027-01-06,06:21:00,3:00,MUS C
+    2027-01-06,06:24:00,36:00,Calls
+    """
+  stdout = """
+    The 06:00 hour, 3 mornings
+    start       segment  length  aired  usual start  habitual overrun
+    06:00:00    Music      3:00      3        +3:00
+    06:03:00    Link       1:00      0
+    06:04:00    Music      6:00      3        +2:00
+    06:10:00    Calls     50:00      3        +2:00
+    2027-01-04  didn't air: Link, planned for 06:03:00
+    2027-01-05  didn't air: Link, planned for 06:03:00
+    2027-01-06  didn't air: Link, planned for 06:03:00
+
+    """
+  check_playout(planned, names, log, CommandResult { stdout })
+}
