@@ -5,11 +5,6 @@ fn starts_found(hours: [Hour], from: Int, aired: [(Str, Int)]) -> List<Int> {
   verdicts(hours, back_to_back(from, aired)).map(((start, _)) => start - six)
 }
 
-// The 06:00 hour, in which Calls take the time that these parts leave.
-fn hour_with_calls(parts: [(Str, Int)]) -> Hour {
-  hour_of(6, parts + [("Calls", 3600 - parts.sum(part => part.1))])
-}
-
 const long_music: (Str, Int) = ("Music", 360)
 const short_music: (Str, Int) = ("Music", 60)
 

@@ -188,6 +188,11 @@ fn hours_with_news(show: [List<(Str, Int)>]) -> List<Hour> {
   })
 }
 
+// The 06:00 hour, in which Calls take the time that these parts leave.
+fn hour_with_calls(parts: [(Str, Int)]) -> Hour {
+  hour_of(6, parts + [("Calls", 3600 - parts.sum(part => part.1))])
+}
+
 fn titled(parts: [(Title, Minutes)]) -> List<(Str, Int)> {
   parts.map(((title, minutes)) => (title.name, minutes * 60))
 }

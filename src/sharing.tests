@@ -97,6 +97,29 @@ test "an inherited delay is never an overrun, however the rows run together" (
   expect items.count(item => item.slot is not none) == 8 + steps.count(step => step.2)
 }
 
+type LateStart = Int where 0 <= it <= 900
+
+// The show opens with four Musics, each followed by a link with a name of its own, which may be
+// dropped. The Musics air in full, a minute to a row.
+test "a start up to 15:00 late is never an overrun, however the opening rows run together" (
+  steps: [(ShortMinutes, Bool); 4],
+  delay: LateStart,
+  has_apology: Bool,
+) {
+  links: [Str] = ["Traffic", "Sports", "Papers", "Weather"]
+  var planned = List<(Str, Int)>(), aired = List<(Str, Int)>()
+  if has_apology { aired.push(("Apology", 30)) }
+  for at, (minutes, has_link) in steps {
+    planned.append([("Music", minutes * 60), (links[at], 60)])
+    aired.append(List.filled(minutes, ("Music", 60)))
+    if has_link { aired.push((links[at], 60)) }
+  }
+
+  items = reviewed([hour_with_calls(planned)], joined_from(six + delay, aired + [("Calls", 600)]))
+  expect items.all(item => item.overrun == 0)
+  expect items.count(item => item.slot is not none) == 5 + steps.count(step => step.1)
+}
+
 // A slow model of sharing, from the ticket's words. `owners` has each airing's position in `slots`.
 fn shared_slowly(
   slots: [Slot],
