@@ -82,6 +82,8 @@ With `--playout`:
 - Sharing may reach into an hour that the morning didn't yet count for, unless the namesake is "not
   logged". So if a log ends with songs that run from 06:54 to 07:06, the 07:05 Music may take one.
   The morning then counts for 07:00, whose news "didn't air".
+- A late start goes by the morning's first airing, matched or not, and never by a jingle or a 0:00
+  row. What it frees is free for any airing, such as songs that follow an unplanned apology.
 - A namesake that a 0:00 row skipped can still be free, since that row may be one spot of several.
 - The time between two parts of a shared airing is in neither, so a jingle there is between segments.
 - A jingle of 0:00 skips nothing. A morning of jingles and 0:00 rows gets the warning about jingles,

@@ -133,6 +133,10 @@ Those are unmatched and weren't "not logged", with at most 5:00 of the plan, all
 each and the next. They and the segment take rows in plan order, each as many as come nearest its
 planned length, and the last takes the rest. If the segment itself would get none, nothing is shared.
 
+**A late start** is the one exception. If a morning's first airing starts at most 15:00 after the
+plan's first segment was due, a namesake that's planned to end by that airing's start can be free,
+though it would be "not logged".
+
 **Jingles** are never matched, and a morning of nothing else is left out, with a warning. The time
 when a jingle was on and no airing was is drawn as unplanned, and totaled for each hour:
 
@@ -167,6 +171,10 @@ With `--playout`:
   look like an overrun. Begin and end the log with your own show.
 - **An extra spot can pass for a dropped break nearby.** That break then counts as aired, and the
   overrun is hidden. The hover text shows which rows it was given.
+- **Whether the show or just its log began late is a guess.** If a log leaves out the first 15:00 or
+  less, a real overrun can be shared with a namesake from before it, and be hidden. If a show starts
+  more than 15:00 late, opening segments that run together can still look like one's overrun. Log
+  the whole show, and leave out a morning that late.
 
 ## What's proved, and what's tested
 Proved, for every hour as it was read from the plan, with or without `--round`:
@@ -211,8 +219,8 @@ log, or with `--playout`, a run of rows after joining and sharing:
 Proved of `--playout`, for the rows as they were named:
 - Every row that aired, except a jingle, is in exactly one airing, both before and after sharing.
 - An airing's rows have one name, and it runs from the first one's start to their latest end.
-- Sharing never leaves a matched segment unmatched, or gives rows to one that was "not logged". If
-  no segment had two airings before it, none has after.
+- Sharing never leaves a matched segment unmatched. It gives no rows to one that was "not logged",
+  except as "A late start" allows. If no segment had two airings before it, none has after.
 - Given an hour's jingles and airings, the stretches found between segments are exactly the seconds
   when a jingle was on and no airing was, each once.
 

@@ -5,6 +5,22 @@ part of review
 // How much of the plan may have been dropped between two segments that ran together.
 const longest_drop = 5 * 60
 
+// A log that begins this soon after the show was due may be that of a late start, and lack nothing.
+const latest_start = 15 * 60
+
+// The part of the plan that a morning's rows may be shared with. If the show started late, at
+// `late_start`, that takes in what was due before the log begins.
+type Scope { coverage: Coverage, late_start: TimeOfDay? }
+
+fn Scope.new(slots: [Slot], morning: Morning, coverage: Coverage) -> Scope {
+  start = morning.entries[0].start
+  Scope { coverage, late_start: if start - slots[0].start <= latest_start { start } else { none } }
+}
+
+fn Scope.includes(self, slot: Slot) -> Bool {
+  @coverage.includes(slot) or (@late_start is some(start) and slot.end() <= start)
+}
+
 // `slots` are those of every planned hour, in order.
 fn share_airings(slots: [Slot], morning: Morning, take matched: Ring, tolerance: Seconds) -> Ring {
   proved require is_reading_of(matched, morning, tolerance)
@@ -22,15 +38,19 @@ fn share_airings(slots: [Slot], morning: Morning, take matched: Ring, tolerance:
     have_own_slots(result.items)
   }
 
-  // A segment that was "not logged" is given no rows.
+  // A segment that was "not logged" is given no rows, unless the show may just have started late.
   claim every part in result.items {
-    if part.slot is some(slot) { matched.fate(slot) is not :not_logged }
+    if part.slot is some(slot) {
+      matched.fate(slot) is not :not_logged or precedes_late_start(slot, slots, morning)
+    }
   }
 
   if not matched.items.any(item => item.may_be_shared(tolerance)) { return matched }
 
-  // The starts of the slots that are matched, which each sharing adds to. The coverage stays as it
-  // was, so that one sharing can't free a "not logged" segment for the next.
+  // This stays as it is, so that one sharing can't free a "not logged" segment for the next.
+  scope = Scope(slots, morning, matched.coverage)
+
+  // The starts of the slots that are matched, which each sharing adds to.
   var taken = Set.of(matched.items.filter_map(item => item.slot?.start)), items = List<Item>()
   for at, item in matched.items {
     // `items` holds the parts of the airings so far, and `taken` keeps any two off one slot.
@@ -51,12 +71,18 @@ fn share_airings(slots: [Slot], morning: Morning, take matched: Ring, tolerance:
       }
     }
 
-    parts = share(item, slots, taken, matched.coverage, tolerance)
+    parts = share(item, slots, taken, scope, tolerance)
     taken.extend(parts.filter_map(part => part.slot?.start))
     items.append(parts)
   }
 
   whole_ring(morning, items)
+}
+
+spec fn precedes_late_start(slot: Slot, slots: [Slot], morning: Morning) -> Bool {
+  morning.entries.first() is some(airing)
+    and slots.first() is some(opener)
+    and slot.end() <= airing.start <= opener.start + 900
 }
 
 spec fn is_sharing_of(parts: [Item], items: [Item]) -> Bool {
@@ -85,7 +111,7 @@ fn share(
   item: Item,
   slots: [Slot],
   taken: Set<TimeOfDay>,
-  covered: Coverage,
+  scope: Scope,
   tolerance: Seconds,
 ) -> List<Item> {
   proved require is_fair_item(item, tolerance) and airings.is_well_formed(item.entry)
@@ -93,14 +119,14 @@ fn share(
   claim is_sharing_of(result, [item]) and every part in result { is_fair_item(part, tolerance) }
   claim every part in result {
     part.slot == item.slot
-      or (part.slot is some(slot) and not taken.has(slot.start) and covered.includes(slot))
+      or (part.slot is some(slot) and not taken.has(slot.start) and scope.includes(slot))
   }
 
   own = item.slot else return [item]
   if not item.may_be_shared(tolerance) { return [item] }
   at = slots.find(own) else panic("a matched slot is in the plan")
-  earlier = free_namesakes(slots, at, -1, taken, covered).reversed()
-  takers = earlier + [own] + free_namesakes(slots, at, 1, taken, covered)
+  earlier = free_namesakes(slots, at, -1, taken, scope).reversed()
+  takers = earlier + [own] + free_namesakes(slots, at, 1, taken, scope)
   parts = airings.deal(item.entry.rows, takers.map(slot => slot.length))
   if parts.size <= earlier.size { return [item] }  // The rows ran out before its own slot.
   items = List.filled_by(parts.size, i => {
@@ -121,14 +147,14 @@ fn free_namesakes(
   own: Size,
   step: Int,
   taken: Set<TimeOfDay>,
-  covered: Coverage,
+  scope: Scope,
 ) -> List<Slot> {
   proved require own < slots.size and step.abs() == 1
   claim if are_in_plan_order(slots) { lead_away(result, slots[own], step) }
   claim every slot in result {
     slot.segment.name.key == slots[own].segment.name.key
       and not taken.has(slot.start)
-      and covered.includes(slot)
+      and scope.includes(slot)
   }
 
   var found = List<Slot>(), latest: Int = own, at = own + step
@@ -142,7 +168,7 @@ fn free_namesakes(
         and every other in found { not is_beyond(other, slots[latest], step) }
     }
 
-    if slot.segment.name.key == slots[own].segment.name.key and covered.includes(slot) {
+    if slot.segment.name.key == slots[own].segment.name.key and scope.includes(slot) {
       found.push(slot)
       latest = at
     }

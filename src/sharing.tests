@@ -97,6 +97,22 @@ test "an inherited delay is never an overrun, however the rows run together" (
   expect items.count(item => item.slot is not none) == 8 + steps.count(step => step.2)
 }
 
+test "a start is late for up to 15:00, and after that the log is of part of the show" {
+  hours = [hour_with_calls([spot, link, ("Ads", 120)])]
+  expect row_counts(hours, six + 900, [spot, spot, spot]) == [(0, 1), (2, 2)]
+  expect row_counts(hours, six + 901, [spot, spot, spot]) == [(2, 3)]
+}
+
+test "only the plan's first hour can have started late" {
+  hours = [hour_of(5, [("Prayers", 3600)]), hour_with_calls([spot, link, ("Ads", 120)])]
+  expect row_counts(hours, six + 60, [spot, spot, spot]) == [(2, 3)]
+}
+
+test "a late start frees no namesake that's planned after the log ends" {
+  hours = [hour_with_calls([("News", 60), spot, ("Quiz", 120), spot])]
+  expect row_counts(hours, six + 60, [spot, spot]) == [(1, 2)]
+}
+
 type LateStart = Int where 0 <= it <= 900
 
 // The show opens with four Musics, each followed by a link with a name of its own, which may be
@@ -129,13 +145,15 @@ fn shared_slowly(
 ) -> List<(Int, List<PlayoutRow>)> {
   var taken = copy owners, parts = List<(Int, List<PlayoutRow>)>()
   for at, item in matched.items {
+    first_start = matched.items[0].entry.start
     (own, rows) = (owners[at], item.entry.rows)
     var takers: List<Int> = [own]
     for _ in slots {
       for other, slot in slots {
         if slot.segment.name == slots[own].segment.name
             and not taken.has(other)
-            and matched.fate(slot) is not :not_logged
+            and (matched.fate(slot) is not :not_logged
+              or slot.end() <= first_start <= slots[0].start + 900)
             and takers.any(
               taker => is_short_drop(slots, taken, min(taker, other), max(taker, other))
             ) {
