@@ -1430,3 +1430,37 @@ test "a late start isn't an overrun, though the opening songs run together" with
     """
   check_playout(planned, names, log, CommandResult { stdout })
 }
+
+test "an invisible character in a name or a pattern drops no segment" with scenarios {
+  planned = """
+    hour,segment,kind,start,length,min,max
+    6,News,news,0:00,5:00,,
+    6,Sports,other,,4:00,,
+    6,Traffic,traffic,,2:00,,
+    6,Music,music,,49:00,,
+    """
+  names = "logged,segment\nMUS\u{2060} *,Music\n"
+  log = """
+    date,start,length,segment
+    2027-01-04,06:00:00,5:00,News
+    2027-01-04,06:05:00,5:00,Sports\u{200b}
+    2027-01-04,06:10:00,2:00,Traf\u{ad}fic
+    2027-01-04,06:12:00,24:00,\u{200e}MUS A
+    2027-01-04,06:36:00,24:00,MUS B
+    2027-01-05,06:00:00,5:00,News
+    2027-01-05,06:05:00,5:00,Sports\u{200b}
+    2027-01-05,06:10:00,2:00,Traf\u{ad}fic
+    2027-01-05,06:12:00,24:00,\u{200e}MUS A
+    2027-01-05,06:36:00,24:00,MUS B
+    """
+  stdout = """
+    The 06:00 hour, 2 mornings
+    start            segment  length  aired  usual start  habitual overrun
+    06:00:00  fixed  News       5:00      2         0:00
+    06:05:00         Sports     4:00      2         0:00  +1:00 on 2 of 2 mornings
+    06:09:00         Traffic    2:00      2        +1:00
+    06:11:00         Music     49:00      2        +1:00
+
+    """
+  check_playout(planned, names, log, CommandResult { stdout })
+}
