@@ -1464,3 +1464,59 @@ test "an invisible character in a name or a pattern drops no segment" with scena
     """
   check_playout(planned, names, log, CommandResult { stdout })
 }
+
+const invisibles = "\u{ad}\u{200b}\u{200c}\u{200d}\u{200e}\u{200f}\u{2060}\u{feff}"
+
+// The names in the plan, then in the log, and then in the playout file.
+const spellings: List<Text> = ["World News", "Ìròyìn", "Music", "Ads"]
+  + ["world  news ", "I\u{300}ròyìn", "MUS Ye", "MUS ", "JIN Sting", "Ads", " "]
+  + [" MUS *", "Music", "JIN*", " "]
+
+// The words that can be seen in the report.
+fn report_with(names: [Text]) -> List<Text> {
+  write_file(
+    "plan.csv",
+    """
+      hour,segment,kind,start,length,min,max
+      6,{names[0]},news,,5:00,,
+      6,{names[1]},news,,5:00,,
+      6,{names[2]},music,,45:00,,
+      6,{names[3]},ads,,5:00,,
+      """,
+  )
+  write_file(
+    "log.csv",
+    """
+      date,start,length,segment
+      2027-01-04,06:00:00,5:00,{names[4]}
+      2027-01-04,06:05:00,5:00,{names[5]}
+      2027-01-04,06:10:00,5:00,{names[6]}
+      2027-01-04,06:15:00,5:00,{names[7]}
+      2027-01-04,06:20:00,0:05,{names[8]}
+      2027-01-04,06:55:00,0:00,{names[9]}
+      ,,,{names[10]}
+      """,
+  )
+  write_file("names.csv", "logged,segment\n{names[11]},{names[12]}\n{names[13]},{names[14]}\n")
+  ran = run_command("plan.csv log.csv --playout names.csv --text")
+  expect ran.exit_code == 0
+  var seen = copy ran.stdout
+  for c in invisibles.chars { seen = seen.replace("{c}", "") }
+  seen.words().map(word => Text(word))
+}
+
+test "an invisible character changes nothing, wherever it's put in any name" with scenarios {
+  marks = invisibles.char_list()
+  which = each(0..spellings.size)
+  with_tool(() => {
+    expected = report_with(spellings)
+    letters = spellings[which].char_list().map(c => "{c}")
+    for at in 0..=letters.size {
+      for added in ["{marks[(which + at) % marks.size]}", "{invisibles}"] {
+        var names = copy spellings
+        names[which] = (letters[..at] + [added] + letters[at..]).join("")
+        expect report_with(names) == expected
+      }
+    }
+  })
+}
