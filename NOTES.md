@@ -28,6 +28,7 @@
 15. `-o` never replaces a `.csv` file.
 16. No hour reports one name as both "didn't air" and "not in the plan", once each, with starts at
     most 15:00 apart, unless sharing left it so.
+17. Adding U+00AD, U+200B to U+200F, U+2060 or U+FEFF to a name never changes what's matched.
 
 ## Other rules
 - An hour is also impossible if it would leave dead air, or if its fixed starts are out of order.
@@ -36,6 +37,8 @@
 - Every planned length and minimum is at least a second. An odd second goes to the earlier segment.
 - Names match whatever their case and spacing, but accents count. Extra columns are ignored, but
   no two may have the same heading.
+- Invisible characters are ignored only in names and `logged` patterns. They still count in a
+  heading, a time or any other cell.
 - A morning is matched in order. The reading with the most matches wins, then the one closest to the
   planned lengths, then the one that covers the most planned time, then the one closest to the
   planned starts. Its first and last matched airings are then looked at again, as README.md says.

@@ -100,6 +100,9 @@ morning or many.
     2026-12-14,06:00:00,5:40,World News
     2026-12-14,06:05:40,25:00,Music
 
+Wherever names or `logged` patterns are compared, the invisible characters U+00AD, U+200B to U+200F,
+U+2060 and U+FEFF are ignored. A name with only these and spaces is blank.
+
 ## A playout system's log
 If every song, spot, caller and jingle is logged under its own title, add `--playout`:
 

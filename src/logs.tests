@@ -26,6 +26,8 @@ test "an item with no length didn't air" {
 test "a log that's given twice is refused" {
   rows = "2027-01-05,06:05:00,1:00,Ads\n"
   expect summary([rows, rows.upper_ascii()]) == ["2: ADS at 06:05:00 on 2027-01-05 is logged twice"]
+  expect summary([rows, rows.replace("Ads", "Ads\u{200b}")])
+    == ["2: Ads\u{200b} at 06:05:00 on 2027-01-05 is logged twice"]
 }
 
 test "a mistake is named with its line" {
@@ -34,6 +36,7 @@ test "a mistake is named with its line" {
     ("2027-01-05,06:05,1:00,Ads", "start should be a time of day such as 06:05:00, but is '06:05'"),
     ("2027-01-05,06:05:00,,Ads", "length should be minutes and seconds such as 4:30, but is blank"),
     ("2027-01-05,06:05:00,1:00,", "segment should be a name, but is blank"),
+    ("2027-01-05,06:05:00,1:00,\u{ad} \u{feff}", "segment should be a name, but is blank"),
     ("2027-01-05,06:05:00,1:00,\u{1b}[2J", "the segment's name has a control character in it"),
   )
   expect summary([row]) == ["2: {message}"]

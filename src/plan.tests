@@ -50,6 +50,7 @@ fn complaint(text: Str) -> Text {
 test "a mistake is named with its line" {
   (row, message) = each(
     ("24,A,news,,1:00,,", "hour should be from 0 to 23, but is '24'"),
+    ("6,\u{200b},news,,1:00,,", "segment should be a name, but is blank"),
     ("6, ,news,,1:00,,", "segment should be a name, but is blank"),
     ("6,A,gist,,1:00,,", "kind should be news, music, traffic, calls, ads or other"),
     ("6,A,news,60:00,1:00,,", "start should be minutes and seconds past the hour"),

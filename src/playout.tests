@@ -30,6 +30,7 @@ test renamed {
   "Ìrò*,Music", "I\u{300}RÒYÌN"         => "Music"
   "I*,Music", "Ìròyìn"                  => "Ìròyìn"
   "MUS *,Music\n ,Ads", ""              => "3: logged should be a name such as MUS *, but is blank"
+  "\u{2060},Ads", ""                    => "2: logged should be a name such as MUS *, but is blank"
   "COM *,Adverts", ""                   => "2: segment should be in the plan, or blank, but is 'Adverts'"
 }
 

@@ -2,6 +2,9 @@
 import csv
 import unicode
 
+// The columns that hold names, in which invisible characters don't count.
+const name_columns: [Str] = ["segment", "logged"]
+
 pub data BadLine { line: Int, message: Text }
 
 pub type Row { pub readonly line: Int, cells: Map<Text, Text> }
@@ -31,7 +34,11 @@ pub fn read_rows(text: Str, required: [Str]) -> List<Row> {
 
     while reader.next() {
       var cells = Map<Text, Text>()
-      for at, cell in reader.row { cells[reader.names[at]] = unicode.words(cell).join(" ") }
+      for at, cell in reader.row {
+        column = reader.names[at]
+        cells[column] = if looks_blank(cell) and name_columns.has(column) { "" } else { tidy(cell) }
+      }
+
       if cells.any((_, cell) => not cell.is_empty()) { rows.push(Row { line: reader.line, cells }) }
     }
   } catch csv.ParseError(e) {
@@ -41,10 +48,27 @@ pub fn read_rows(text: Str, required: [Str]) -> List<Row> {
   rows
 }
 
+fn tidy(text: Str) -> Text { unicode.words(text).join(" ") }
+
+// Soft hyphens, zero-width characters and direction marks, which come along with pasted text.
+fn is_invisible(c: Char) -> Bool {
+  c is '\u{ad}' | '\u{200b}'..='\u{200f}' | '\u{2060}' | '\u{feff}'
+}
+
+fn looks_blank(text: Str) -> Bool { text.chars.all(c => c.is_space() or is_invisible(c)) }
+
 // The name of a segment. Two names are the same if their keys are.
 pub type Name { pub readonly text: Text, pub readonly key: Text }
 
-pub fn Name.new(text: Str) -> Name { Name { text, key: unicode.name_key(text) } }
+pub fn Name.new(text: Str) -> Name {
+  // Invisible characters go first, since one may part two spaces, or a letter from its accent.
+  var visible = ""
+  for c in text.chars {
+    if not is_invisible(c) { visible.push_char(c) }
+  }
+
+  Name { text, key: unicode.name_key(tidy(visible)) }
+}
 
 pub fn Row.segment_name(self) -> Name {
   text = @get("segment")
