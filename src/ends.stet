@@ -85,7 +85,10 @@ fn is_on_the_way(slot: Slot, from: Slot, to: Slot) -> Bool {
 
 // How many times a whole morning's reports would say "didn't air".
 fn Ring.count_dropped(self, hours: [Hour]) -> Int {
+  // This runs for each namesake that's tried, and `fate` would search the items for every slot.
+  aired = Set.of(@items.filter_map(item => item.slot?.start))
   hours.sum(hour => {
-    if @counts_for(hour) { hour.slots.count(slot => @fate(slot) is :dropped) } else { 0 }
+    dropped = hour.slots.count(slot => not aired.has(slot.start) and @coverage.includes(slot))
+    if dropped > 0 and @counts_for(hour) { dropped } else { 0 }
   })
 }

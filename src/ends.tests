@@ -1,3 +1,4 @@
+import ./report
 import ./samples { back_to_back, hour_of, six }
 
 // The planned start of each segment that aired, in seconds past 06:00.
@@ -64,4 +65,21 @@ test "a held break that closes the log is joined only after the airing before it
   ]
   aired = [("Calls", 3480), ("Quiz", 120), ("News", 300), ("Music", 300), ("Ads", 60)]
   expect starts_found(hours, six, aired) == [0, 3480, 3600, 3900, 3420]
+}
+
+test "\"didn't air\" is counted as often as the report says it" (
+  show: [[(Title, Minutes); 5]; 3],
+  delays: [Extra?; 18],
+) {
+  hours = hours_with_news(show.map(parts => titled(parts)))
+  slots = hours.flat_map(hour => copy hour.slots)
+  var logged = morning(4, [])
+  for at, slot in slots {
+    logged.entries.push(as_planned(slot, late: delays[at] else continue))
+  }
+
+  if each(false, true) { logged.entries.retain(entry => entry.start / 3600 != 7) }
+  logged.entries.sort_by(entry => entry.start)
+  expect read_morning(hours, slots, logged, 15).count_dropped(hours)
+    == report.render(review_show(hours, [logged], 15)).count("didn't air")
 }
