@@ -1,11 +1,9 @@
 # Notes
 
 ## Open questions
-- **What should `--round` do when the nearest multiples don't fit?** The ticket says only "where it
-  can", and rules 1 to 4 come first. So 1:45 and 6:15 between two fixed starts become 2:00 and 6:00
-  with `--round 30`, not 2:00 and 6:30. A length may go to the multiple on its other side, or stay
-  between the two, but never passes either to let another be rounded. Odd seconds fall to the
-  segment that was furthest from a multiple, whatever its kind. Should music take them instead?
+- **Does a late start free a namesake for any airing, or just for the first?** The ticket says only
+  that it "can be free for sharing". Today it's free for any, so songs that follow an unplanned
+  apology for the delay aren't blamed for it either.
 
 ## Rules that must always hold
 1. The planned ring totals exactly 3,600 seconds, with no gap and no overlap.
@@ -74,6 +72,7 @@ With `--round`:
 - Of two equal moves that can't both be made, one up comes before one down, and then the earlier
   segment's.
 - Segments that can't be rounded share what's left in proportion to their fitted lengths.
+- Odd seconds take no account of a segment's kind.
 
 With `--playout`:
 - Only `*` is special in `logged`. A space beside it has to be there, so `MUS *` doesn't match "MUS".
@@ -85,8 +84,8 @@ With `--playout`:
 - Sharing may reach into an hour that the morning didn't yet count for, unless the namesake is "not
   logged". So if a log ends with songs that run from 06:54 to 07:06, the 07:05 Music may take one.
   The morning then counts for 07:00, whose news "didn't air".
-- A late start goes by the morning's first airing, matched or not, and never by a jingle or a 0:00
-  row. What it frees is free for any airing, such as songs that follow an unplanned apology.
+- A late start goes by the morning's first airing, matched or not, and never by a jingle or a row
+  of 0:00.
 - A namesake that a 0:00 row skipped can still be free, since that row may be one spot of several.
 - The time between two parts of a shared airing is in neither, so a jingle there is between segments.
 - A jingle of 0:00 skips nothing. A morning of jingles and 0:00 rows gets the warning about jingles,

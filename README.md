@@ -136,9 +136,9 @@ Those are unmatched and weren't "not logged", with at most 5:00 of the plan, all
 each and the next. They and the segment take rows in plan order, each as many as come nearest its
 planned length, and the last takes the rest. If the segment itself would get none, nothing is shared.
 
-**A late start** is the one exception. If a morning's first airing starts at most 15:00 after the
-plan's first segment was due, a namesake that's planned to end by that airing's start can be free,
-though it would be "not logged".
+**A late start.** If a morning's first airing starts at most 15:00 after the plan's first segment
+was due, a namesake that's planned to end by that airing's start can be free for sharing, though it
+would be "not logged". This is the one exception to that rule.
 
 **Jingles** are never matched, and a morning of nothing else is left out, with a warning. The time
 when a jingle was on and no airing was is drawn as unplanned, and totaled for each hour:
@@ -212,8 +212,9 @@ log, or with `--playout`, a run of rows after joining and sharing:
   at half past.
 - In each hour that a morning counts for, a segment is exactly one of aired, "didn't air" and "not
   logged". It aired if an airing was matched to it, and otherwise it's as "What counts" says.
-- The second look at a log's ends leaves no matched airing unmatched, gives no segment a second
-  airing, and changes nothing unless that leaves fewer "didn't air", before joins and sharing.
+- Giving a log's first or last airing to a namesake leaves no matched airing unmatched, and gives no
+  segment a second airing. That it leaves fewer "didn't air", before joins and sharing, is checked
+  on every call, by a count that's only tested.
 - Joining two remarks undoes no match. It gives one unmatched airing to a segment of its name that
   would be "didn't air", and never to one that's "not logged" or more than 15:00 away.
 - Until rows are shared, no hour is left with one name as both "didn't air" and "not in the plan",
@@ -233,13 +234,16 @@ wrong choice can show as a "didn't air", or as an overrun for a segment that onl
 
 Matching is tested against a search of every pairing, and on generated shows with a long hold-up, a
 power cut or a special, lateness that builds up, jingles, and segments that were dropped, cut short
-or out of order. It's only tested that a move to a neighboring hour is found, that the same hour comes
-first, and that no move is guessed at among several remarks of one name. So is when an end of a log
-goes to a namesake, and to which.
+or out of order. It's only tested that a move to a neighboring hour is found, that the same hour
+comes first, and that no move is guessed at among several remarks of one name. When a log's first or
+last airing goes to a namesake, and to which, is only tested too.
 
 With `--playout`, naming the rows is only tested, and so are which rows join, which namesakes are
 free and how many rows each takes. Sharing is compared with a slow model. Picking out each hour's
 jingles and airings, and adding up and drawing the stretches, are tried on examples.
+
+It's proved that no file is written until it has passed the check for `.csv` files. That the check
+finds them, in any case and through links, is only tested. So is ignoring invisible characters.
 
 The drawing is only tested. The plan ring, pins, red arcs and callouts are measured back out of the
 SVG for generated shows, and the drift band and labels are tried on examples. Also only tested are
