@@ -1522,3 +1522,182 @@ test "an invisible character changes nothing, wherever it's put in any name" wit
     }
   })
 }
+
+test "an hour that's a second too short is impossible, though another hour fits" with scenarios {
+  planned = """
+    hour,segment,kind,start,length,min,max
+    6,Music,music,,,1:00,
+    7,News,news,0:00,5:00,,
+    7,Music,music,,30:00,25:01,
+    7,Calls,calls,30:00,30:00,,
+    """
+  stderr = "showclock: the 07:00 hour is impossible: "
+    + "07:00:00 to 07:30:00 is 0:01 too short for News, Music, at their shortest\n"
+  with_tool(() => {
+    write_file("plan.csv", planned)
+    expect run_command("plan.csv --text") == CommandResult { exit_code: 1, stderr }
+  })
+}
+
+test "what a max holds back goes to the other segments, and an odd second to the earlier"
+    with scenarios {
+  planned = """
+    hour,segment,kind,start,length,min,max
+    6,News,news,0:00,4:59,,
+    6,Music,music,,10:00,5:00,
+    6,Papers,news,,8:00,5:00,10:00
+    6,Calls,calls,,10:00,5:00,
+    """
+  stdout = """
+    The 06:00 hour, no mornings logged
+    start            segment  length
+    06:00:00  fixed  News       4:59
+    06:04:59         Music     22:31
+    06:27:30         Papers    10:00
+    06:37:30         Calls     22:30
+
+    """
+  with_tool(() => {
+    write_file("plan.csv", planned)
+    expect run_command("plan.csv --text") == CommandResult { stdout }
+  })
+}
+
+test "one length keeps the odd seconds if the nearest multiples don't fit" with scenarios {
+  planned = """
+    hour,segment,kind,start,length,min,max
+    6,Papers,news,,5:44,4:00,6:00
+    6,Music,music,,4:46,3:00,
+    6,Calls,calls,10:30,49:30,,
+    """
+  stdout = """
+    The 06:00 hour, no mornings logged
+    start            segment  length
+    06:00:00         Papers     5:30
+    06:05:30         Music      5:00
+    06:10:30  fixed  Calls     49:30
+
+    """
+  check_rounded(planned, 60, stdout)
+}
+
+const three_segments = """
+  hour,segment,kind,start,length,min,max
+  6,News,news,0:00,5:00,,
+  6,Calls,calls,,25:00,,
+  6,Music,music,,30:00,,
+  """
+
+test "an overrun on half of the mornings isn't a habit, and the figures are medians"
+    with scenarios {
+  log = """
+    date,start,length,segment
+    2027-01-04,06:00:00,6:00,News
+    2027-01-04,06:06:00,25:20,Calls
+    2027-01-04,06:31:20,28:40,Music
+    2027-01-05,06:00:00,6:00,News
+    2027-01-05,06:06:00,25:30,Calls
+    2027-01-05,06:31:30,28:30,Music
+    2027-01-06,06:00:00,5:00,News
+    2027-01-06,06:05:00,26:00,Calls
+    2027-01-06,06:31:00,29:00,Music
+    2027-01-07,06:00:00,5:00,News
+    2027-01-07,06:05:00,25:00,Calls
+    2027-01-07,06:30:00,30:00,Music
+    """
+  stdout = """
+    The 06:00 hour, 4 mornings
+    start            segment  length  aired  usual start  habitual overrun
+    06:00:00  fixed  News       5:00      4         0:00
+    06:05:00         Calls     25:00      4         0:00  +0:30 on 3 of 4 mornings
+    06:30:00         Music     30:00      4        +1:00
+
+    """
+  check_report(three_segments, log, stdout)
+}
+
+test "a morning's rows may be in several files, in any order and any case" with scenarios {
+  first = """
+    date,start,length,segment
+    2027-01-04,06:30:40,29:20,MUSIC
+    2027-01-05,09:00:00,5:00,News
+    """
+  second = """
+    date,start,length,segment
+    2027-01-04,06:05:10,25:30,calls
+    2027-01-04,06:00:00,5:10,News
+    """
+  stdout = """
+    The 06:00 hour, 1 morning
+    start            segment  length  aired  usual start  habitual overrun
+    06:00:00  fixed  News       5:00      1         0:00
+    06:05:00         Calls     25:00      1        +0:10
+    06:30:00         Music     30:00      1        +0:40
+
+    """
+  stderr = "showclock: 2027-01-05 is left out, since none of its log is in a planned hour\n"
+  with_tool(() => {
+    write_file("plan.csv", three_segments)
+    write_file("a.csv", first)
+    write_file("b.csv", second)
+    expect run_command("plan.csv a.csv b.csv --text") == CommandResult { stdout, stderr }
+  })
+}
+
+test "a row that's in two files is refused, though its length and spelling differ" with scenarios {
+  first = """
+    date,start,length,segment
+    2027-01-04,06:00:00,5:00,News
+    """
+  second = """
+    date,start,length,segment
+    2027-01-04,06:05:00,25:00,Calls
+    2027-01-04,06:00:00,5:10,NE\u{200b}WS
+    """
+  with_tool(() => {
+    write_file("plan.csv", three_segments)
+    write_file("a.csv", first)
+    write_file("b.csv", second)
+    expect run_command("plan.csv a.csv b.csv --text")
+      == refused("b.csv, line 3: NE\u{200b}WS at 06:00:00 on 2027-01-04 is logged twice")
+  })
+}
+
+test "a late start frees a namesake for any airing, and not just the first" with scenarios {
+  planned = """
+    hour,segment,kind,start,length,min,max
+    6,Music,music,,3:00,,
+    6,Link,other,,1:00,,
+    6,Music,music,,6:00,,
+    6,Calls,calls,,50:00,,
+    """
+  names = "logged,segment\nMUS *,Music\n"
+  log = """
+    date,start,length,segment
+    2027-01-04,06:03:00,0:30,Apology
+    2027-01-04,06:03:30,3:00,MUS A
+    2027-01-04,06:06:30,3:00,MUS B
+    2027-01-04,06:09:30,3:00,MUS C
+    2027-01-04,06:12:30,47:30,Calls
+    """
+  stdout = """
+    The 06:00 hour, 1 morning
+    start       segment  length  aired  usual start  habitual overrun
+    06:00:00    Music      3:00      1        +3:30
+    06:03:00    Link       1:00      0
+    06:04:00    Music      6:00      1        +2:30
+    06:10:00    Calls     50:00      1        +2:30
+    2027-01-04  didn't air: Link, planned for 06:03:00
+    2027-01-04  not in the plan: Apology, 0:30 from 06:03:00
+
+    """
+  check_playout(planned, names, log, CommandResult { stdout })
+}
+
+test "a chart that can't be saved is named, and isn't printed" with scenarios {
+  with_tool(() => {
+    write_file("plan.csv", three_segments)
+    ran = run_command("plan.csv -o nowhere/clock.svg")
+    expect ran.exit_code == 3 and ran.stdout == "" and ran.stderr.contains("nowhere")
+  })
+}
