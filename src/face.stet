@@ -1,10 +1,10 @@
 // Draws one hour as a clock face.
 import markup
 import ./dial { Band, number }
-import ./mornings
 import ./plan { Kind }
 import ./report
 import ./review { Review }
+import ./rings { Rings }
 import ./schedule { Hour, Slot }
 import ./swell { Swell }
 import ./times
@@ -12,10 +12,10 @@ import ./times
 const plan_band = Band { inner: 100.0, outer: 232.0 }
 
 // The measures that all of a chart's faces share, so that they can be compared.
-pub type Layout { rings: mornings.Rings, swell: Swell, pub readonly rim: F64 }
+pub type Layout { rings: Rings, swell: Swell, pub readonly rim: F64 }
 
 pub fn Layout.new(reviews: [Review]) -> Layout {
-  rings = mornings.Rings(plan_band.outer + 8.0, reviews)
+  rings = Rings(plan_band.outer + 8.0, reviews)
   swell = Swell(rings.outer() + 4.0, reviews)
   has_logs = reviews.any(review => not review.rings.is_empty())
   Layout { rings, swell, rim: if has_logs { swell.band.outer } else { rings.outer() } }

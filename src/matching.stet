@@ -65,7 +65,7 @@ fn holes(aired_as: [Size?]) -> Int {
 
 // One way to line up the entries so far. `covered` is the planned time of the slots that it
 // matches, and `last` is the position of its latest `Pair`.
-type Reading {
+type Lineup {
   matches: Int = 0,
   length_error: Int = 0,
   covered: Int = 0,
@@ -89,32 +89,30 @@ spec fn ends_before(link: Size?, pairs: [Pair], entry: Int) -> Bool {
   if link is some(at) { at < pairs.size and pairs[at].entry < entry } else { true }
 }
 
-spec fn all_end_before(readings: [Reading?], pairs: [Pair], entry: Int) -> Bool {
-  every found in readings {
-    if found is some(reading) { ends_before(reading.last, pairs, entry) }
+spec fn all_end_before(lineups: [Lineup?], pairs: [Pair], entry: Int) -> Bool {
+  every found in lineups {
+    if found is some(lineup) { ends_before(lineup.last, pairs, entry) }
   }
 }
 
 // Lengths count before starts, or lateness could pass a long segment off as a short one's overrun.
 // So does the time covered, or a very late show could be read as skipping to its next hour.
-fn Reading.rank(self) -> (Int, Int, Int, Int) {
-  (-@matches, @length_error, -@covered, @start_error)
-}
+fn Lineup.rank(self) -> (Int, Int, Int, Int) { (-@matches, @length_error, -@covered, @start_error) }
 
-fn beats(reading: Reading, rival: Reading?) -> Bool {
-  if rival is some(other) { reading.rank() < other.rank() } else { true }
+fn beats(lineup: Lineup, rival: Lineup?) -> Bool {
+  if rival is some(other) { lineup.rank() < other.rank() } else { true }
 }
 
 fn match_in_order(slots: [Slot], entries: [Entry], restart: Restart) -> List<Size?> {
   claim is_matching(slots, entries, result)
 
-  // `best[n]` is the best reading of the entries so far that uses only the first n slots.
-  var best = List.filled(slots.size + 1, some(Reading {})), pairs = List<Pair>()
+  // `best[n]` is the best lineup of the entries so far that uses only the first n slots.
+  var best = List.filled(slots.size + 1, some(Lineup {})), pairs = List<Pair>()
 
   // `due` is the planned start of the slot that the show has got to.
   var furthest_behind = 0, due = slots.first_where(slot => is_logged(slot, entries))?.start
   for entry_at, entry in entries {
-    // No reading has used this entry yet, so adding it to one can't use it twice.
+    // No lineup has used this entry yet, so adding it to one can't use it twice.
     invariant are_linked(pairs, slots, entries) and all_end_before(best, pairs, entry_at)
 
     if restart is :where_it_left_off and due is some(start) {
@@ -135,7 +133,7 @@ fn match_in_order(slots: [Slot], entries: [Entry], restart: Restart) -> List<Siz
 
       if not (could_be(entry, slot, furthest_behind) and is_logged(slot, entries)) { continue }
       before = best[at] else continue
-      paired = Reading {
+      paired = Lineup {
         matches: before.matches + 1,
         length_error: before.length_error + (entry.length - slot.length).abs(),
         covered: before.covered + slot.length,
@@ -170,15 +168,15 @@ fn match_in_order(slots: [Slot], entries: [Entry], restart: Restart) -> List<Siz
   aired_as
 }
 
-fn winner(best: [Reading?]) -> Reading {
-  best[best.size - 1] else panic("leaving every entry out is always a reading")
+fn winner(best: [Lineup?]) -> Lineup {
+  best[best.size - 1] else panic("leaving every entry out is always a lineup")
 }
 
 // If an entry added a match, returns the earliest slot that it can have been. The winner may yet
-// change, and this is the reading in which the show is furthest behind.
-fn slot_reached(before: [Reading?], after: [Reading?]) -> Int? {
+// change, and this is the lineup in which the show is furthest behind.
+fn slot_reached(before: [Lineup?], after: [Lineup?]) -> Int? {
   matches = winner(before).matches
-  try after.find_where(reading => reading is some(found) and found.matches > matches) - 1
+  try after.find_where(lineup => lineup is some(found) and found.matches > matches) - 1
 }
 
 // Whether an entry could be a late segment, of a name that has so far aired less often than
@@ -197,12 +195,12 @@ fn is_owed(at: Size, slots: [Slot], entries: [Entry], held_up: Int) -> Bool {
   aired < due
 }
 
-// Returns the readings in which `entry` is another show's, so that nothing is matched across it.
-fn ending_show(entry: Entry, slots: [Slot], best: [Reading?]) -> List<Reading?> {
+// Returns the lineups in which `entry` is another show's, so that nothing is matched across it.
+fn ending_show(entry: Entry, slots: [Slot], best: [Lineup?]) -> List<Lineup?> {
   earlier = slots.count(slot => slot.start < entry.start)
-  var readings = List<Reading?>.filled(best.size, none)
-  readings[earlier] = best[earlier]
-  readings
+  var lineups = List<Lineup?>.filled(best.size, none)
+  lineups[earlier] = best[earlier]
+  lineups
 }
 
 fn could_be(entry: Entry, slot: Slot, held_up: Int) -> Bool {
@@ -304,7 +302,7 @@ fn find_cut_short(slots: [Slot], entries: [Entry], aired_as: [Size?]) -> (Size, 
     for to in first_free..slots.size {
       if to == from { continue }
       if aired_as[to] is not none { break }
-      if is_cut_from(entry, slots[to], rival: slots[from]) and is_logged(slots[to], entries) {
+      if is_cut_short(entry, slots[to], rival: slots[from]) and is_logged(slots[to], entries) {
         return (from, to)
       }
     }
@@ -317,7 +315,7 @@ fn find_cut_short(slots: [Slot], entries: [Entry], aired_as: [Size?]) -> (Size, 
 
 // The entry has to be roughly on time. For each minute that it's off, it has to miss the rival's
 // length by a second, so that a late segment that kept its length stays where it is.
-fn is_cut_from(entry: Entry, slot: Slot, rival: Slot) -> Bool {
+fn is_cut_short(entry: Entry, slot: Slot, rival: Slot) -> Bool {
   apart = drift.late_start(slot, entry).abs()
   is_namesake(entry, slot)
     and entry.length <= slot.length

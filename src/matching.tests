@@ -264,7 +264,7 @@ fn lost_by_brute_force(slots: [Slot], entries: [Entry], restart: Restart) -> Lis
   lost
 }
 
-test "the reading in order is the best that there is" (
+test "the lineup in order is the best that there is" (
   planned: List<(Title, Minutes)>,
   aired: List<(Title, Minutes)>,
   restart: Restart,

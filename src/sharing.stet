@@ -8,17 +8,18 @@ const longest_drop = 5 * 60
 // A log that begins this soon after the show was due may be that of a late start, and lack nothing.
 const latest_start = 15 * 60
 
-// The part of the plan that a morning's rows may be shared with. If the show started late, at
-// `late_start`, that takes in what was due before the log begins.
-type Scope { coverage: Coverage, late_start: TimeOfDay? }
+// The part of the plan that a morning's rows may be shared with. If the show began late, that takes
+// in what was due before the log begins.
+type Scope { coverage: Coverage, began_late_at: TimeOfDay? }
 
 fn Scope.new(slots: [Slot], morning: Morning, coverage: Coverage) -> Scope {
   start = morning.entries[0].start
-  Scope { coverage, late_start: if start - slots[0].start <= latest_start { start } else { none } }
+  may_be_late = start - slots[0].start <= latest_start
+  Scope { coverage, began_late_at: if may_be_late { start } else { none } }
 }
 
 fn Scope.includes(self, slot: Slot) -> Bool {
-  @coverage.includes(slot) or (@late_start is some(start) and slot.end() <= start)
+  @coverage.includes(slot) or (@began_late_at is some(start) and slot.end() <= start)
 }
 
 // `slots` are those of every planned hour, in order.
