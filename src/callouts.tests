@@ -1,12 +1,9 @@
-import time
-import ./logs { Morning }
-import ./samples { back_to_back, hour_of, six }
+import ./samples { back_to_back, hour_of, morning_of, six }
 
 test "a habit is called out on its own side, and the segments that it made late aren't" {
   hour = hour_of(6, [("News", 1800), ("Calls", 900), ("Music", 900)])
   mornings = [(4, 960), (5, 900), (6, 1020)].map(((day, calls)) => {
-    date = time.Date.of(2027, 1, day) else panic("that's a date")
-    Morning { date, entries: back_to_back(six, [("News", 1800), ("Calls", calls), ("Music", 900)]) }
+    morning_of(day, back_to_back(six, [("News", 1800), ("Calls", calls), ("Music", 900)]))
   })
 
   svg = draw(review.review_show([hour], mornings, 15)[0], 400.0, 460.0).xml()

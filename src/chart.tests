@@ -1,7 +1,5 @@
-import time
-import ./logs { Morning }
 import ./protractor
-import ./samples { back_to_back, hour_of, six }
+import ./samples { back_to_back, hour_of, morning_of, six }
 
 fn chart_of(parts: [(Str, Int)]) -> Text {
   render("Q&A", review.review_show([hour_of(6, parts)], [], 15))
@@ -24,8 +22,7 @@ test "names can't break the markup" {
 }
 
 test "a face with a morning on it has that morning's date, and the drift" {
-  date = time.Date.of(2027, 1, 4) else panic("that's a date")
-  morning = Morning { date, entries: back_to_back(six + 120, [("Music", 3480)]) }
+  morning = morning_of(4, back_to_back(six + 120, [("Music", 3480)]))
   svg = render("", review.review_show([hour_of(6, [("Music", 3600)])], [morning], 15))
   expect svg.contains(">Mon 4 Jan<") and svg.contains("class='late' d='M0,-322 ")
 }
@@ -43,9 +40,9 @@ test "red arcs and callouts mark what each segment added, and nothing else" (
 ) {
   names: [Str] = ["A", "B", "C", "D", "E", "F", "G", "H"]
   quarters = names.map(name => (name, 900))
-  mornings = List.filled_by(3, day => Morning {
-    date: time.Date.of(2027, 1, 4 + day) else panic("that's a date"),
-    entries: back_to_back(six, List.filled_by(8, at => (names[at], 900 + extras[day][at]))),
+  mornings = List.filled_by(3, day => {
+    aired = List.filled_by(8, at => (names[at], 900 + extras[day][at]))
+    morning_of(4 + day, back_to_back(six, aired))
   })
 
   hours = [hour_of(6, quarters[..4]), hour_of(7, quarters[4..])]

@@ -1,5 +1,9 @@
+import ./outcomes { verdicts }
 import ./report
-import ./samples { back_to_back, hour_of, six }
+import ./samples {
+  Extra, Minutes, Title, as_planned, back_to_back, hour_of, hour_with_calls, hours_with_news,
+  morning_of, six, titled,
+}
 
 // The planned start of each segment that aired, in seconds past 06:00.
 fn starts_found(hours: [Hour], from: Int, aired: [(Str, Int)]) -> List<Int> {
@@ -73,7 +77,7 @@ test "\"didn't air\" is counted as often as the report says it" (
 ) {
   hours = hours_with_news(show.map(parts => titled(parts)))
   slots = hours.flat_map(hour => copy hour.slots)
-  var logged = morning(4, [])
+  var logged = morning_of(4, [])
   for at, slot in slots {
     logged.entries.push(as_planned(slot, late: delays[at] else continue))
   }

@@ -1,4 +1,4 @@
-import ./samples { back_to_back, hour_of, seven, six }
+import ./samples { Title, back_to_back, hour_of, seven, six }
 
 const clock: [(Str, Int)] = [
   ("News", 300),
@@ -214,7 +214,6 @@ test "a move isn't guessed at" {
   expect match_entries(slots, back_to_back(six, too_far)) == [none, none, none, some(0), 1, 2, 3]
 }
 
-type Title = music | ads | calls
 type Minutes = Int where 1 <= it <= 9
 
 fn parts(drawn: [(Title, Minutes)]) -> List<(Str, Int)> {

@@ -1,14 +1,14 @@
-import ./samples { back_to_back, hour_of, seven, six }
-
-fn morning(day: Int, take entries: List<Entry>) -> Morning {
-  Morning { date: time.Date.of(2027, 1, day) else panic("that's a date"), entries }
+import ./outcomes { reviewed, verdicts }
+import ./samples {
+  Delay, Extra, Minutes, ShortMinutes, Title, as_planned, back_to_back, hour_of, hours_with_news,
+  morning_of, seven, six, titled,
 }
 
 test "only the segment that ran long is blamed, though all that follow are late" {
   clock = [("News", 300), ("Calls", 1500), ("Music", 1800)]
   aired = back_to_back(six, [("News", 300), ("Calls", 1620), ("Music", 1800)] + clock)
   reviews =
-    review_show([hour_of(6, clock), hour_of(7, clock)], [4, 5].map(d => morning(d, aired)), 15)
+    review_show([hour_of(6, clock), hour_of(7, clock)], [4, 5].map(d => morning_of(d, aired)), 15)
   segments = reviews.flat_map(review => copy review.segments)
   expect segments.map(segment => segment.habit?.typical else 0) == [0, 120, 0, 0, 0, 0]
   expect segments.filter_map(segment => segment.usual_lateness())
@@ -19,8 +19,8 @@ test "only the segment that ran long is blamed, though all that follow are late"
 
 test "a morning only counts for the hours that it logged" {
   clock = [("Music", 3590), ("Ident", 10)]
-  spills = morning(4, back_to_back(six, [("Music", 3620), ("Ident", 10)]))
-  later = morning(5, back_to_back(seven, clock[..1]))
+  spills = morning_of(4, back_to_back(six, [("Music", 3620), ("Ident", 10)]))
+  later = morning_of(5, back_to_back(seven, clock[..1]))
   reviews = review_show([hour_of(6, clock), hour_of(7, clock)], [spills, later], 15)
   expect reviews.map(review => review.rings.map(ring => Int(ring.date.day))) == [[4], [5]]
   expect reviews[1].segments.map(segment => segment.airings.size) == [1, 0]
@@ -30,13 +30,9 @@ test "an hour counts though its one line began just before it" {
   hours = [hour_of(6, [("Music", 3600)]), hour_of(7, [("Network News", 3600)])]
   (name, airings) = each(("Network News", 1), ("President's address", 0))
   aired = back_to_back(six, [("Music", 3598), (name, 3600)])
-  review = review_show(hours, [morning(4, aired)], 15)[1]
+  review = review_show(hours, [morning_of(4, aired)], 15)[1]
   expect review.rings.size == 1 and review.segments[0].airings.size == airings
 }
-
-type Title = music | ads | calls
-type Minutes = Int where 1 <= it <= 7
-type Delay = Int where 16 <= it <= 5400
 
 // The opener runs long, and the rest air at their planned lengths or not at all. Those that air are
 // late by the opener's overrun, less what the drops win back, and may spill into the next hour.
@@ -62,7 +58,7 @@ test "whatever is dropped, an inherited delay is never an overrun" (
 
   // A last word at 07:59 or later keeps both hours in the log.
   entries.append(back_to_back(max(entries[entries.size - 1].end(), seven + 3540), [("Bye", 60)]))
-  for review in review_show(hours, [morning(4, entries), morning(5, entries)], 15) {
+  for review in review_show(hours, [morning_of(4, entries), morning_of(5, entries)], 15) {
     for segment in review.segments {
       is_opener = segment.slot.segment.name.text == "Opener"
       expect (segment.habit?.typical else 0) == if is_opener { Int(delay) } else { 0 }
@@ -70,16 +66,6 @@ test "whatever is dropped, an inherited delay is never an overrun" (
   }
 }
 
-// What the reviews make of one morning's entries, in the order that they aired.
-fn reviewed(hours: [Hour], entries: [Entry]) -> List<Item> {
-  items = review_show(hours, [morning(4, copy entries)], 15).flat_map(review => {
-    review.rings.flat_map(ring => ring.items.filter(item => item.belongs_to(review.hour)))
-  })
-
-  items.sorted_by(item => item.entry.start)
-}
-
-type Extra = Int where 0 <= it <= 420
 type Loss = overrun | dead_air | newsflash
 type Step { title: Title, minutes: Minutes, loss: Loss, extra: Extra }
 
@@ -114,7 +100,6 @@ test "as lateness builds up, each segment is blamed for just what it added" (sho
 }
 
 type Place = Int where 0 <= it < 5
-type ShortMinutes = Int where 1 <= it <= 5
 
 // An hour's last five segments, of which one moves. Where names repeat, nothing is dropped, since a
 // log can't tell a move from a namesake's drop.
@@ -173,32 +158,6 @@ test "a segment that airs out of order is found, and isn't blamed for a delay" (
   } else {
     expect found == expected
   }
-}
-
-// The planned start of each entry's segment, and its overrun.
-fn verdicts(hours: [Hour], entries: [Entry]) -> List<(Int, Int)> {
-  reviewed(hours, entries)
-    .filter_map(item => item.slot.map(slot => (Int(slot.start), item.overrun)))
-}
-
-// Hours from 06:00, in each of which a bulletin takes the time that these parts leave.
-fn hours_with_news(show: [List<(Str, Int)>]) -> List<Hour> {
-  List.filled_by(show.size, at => {
-    hour_of(6 + at, [("News", 3600 - show[at].sum(part => part.1))] + show[at])
-  })
-}
-
-// The 06:00 hour, in which Calls take the time that these parts leave.
-fn hour_with_calls(parts: [(Str, Int)]) -> Hour {
-  hour_of(6, parts + [("Calls", 3600 - parts.sum(part => part.1))])
-}
-
-fn titled(parts: [(Title, Minutes)]) -> List<(Str, Int)> {
-  parts.map(((title, minutes)) => (title.name, minutes * 60))
-}
-
-fn as_planned(slot: Slot, late: Int = 0) -> Entry {
-  Entry { name: slot.segment.name, start: slot.start + late, length: slot.length }
 }
 
 // A break is either a special broadcast or a gap in the log.

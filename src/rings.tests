@@ -1,14 +1,12 @@
-import time
-import ./logs { Morning }
 import ./protractor
-import ./samples { back_to_back, hour_of, six }
+import ./samples { back_to_back, hour_of, morning_of, six }
 import ./times { Span }
 
 const first_ring = Band { inner: 100.0, outer: 117.6 }
 
 fn drawn(aired: [(Str, Int)], jingles: [Span] = []) -> Text {
-  date = time.Date.of(2027, 1, 4) else panic("that's a date")
-  morning = Morning { date, entries: back_to_back(six, aired), jingles }
+  var morning = morning_of(4, back_to_back(six, aired))
+  morning.jingles.extend(jingles)
   reviews = review.review_show([hour_of(6, [("Calls", 900), ("Music", 2700)])], [morning], 15)
   rings = Rings(100.0, reviews)
   rings.draw(reviews[0]).xml() + rings.labels(reviews[0]).xml()

@@ -1,8 +1,9 @@
 // Short ways for tests to write plans and logs. Times and lengths are in seconds.
+import time
 import ./fit { Timing }
-import ./logs { Entry, PlayoutRow }
+import ./logs { Entry, Morning, PlayoutRow }
 import ./plan { Draft, HourNumber, Segment }
-import ./schedule { Hour }
+import ./schedule { Hour, Slot }
 import ./sheet { Name }
 import ./times { Length, TimeOfDay }
 
@@ -20,6 +21,27 @@ pub fn hour_of(number: HourNumber, parts: [(Str, Int)]) -> Hour {
   Hour(Draft { number, segments }) catch _ { panic("the lengths don't total an hour") }
 }
 
+// Hours from 06:00, in each of which a bulletin takes the time that these parts leave.
+pub fn hours_with_news(show: [List<(Str, Int)>]) -> List<Hour> {
+  List.filled_by(show.size, at => {
+    hour_of(6 + at, [("News", 3600 - show[at].sum(part => part.1))] + show[at])
+  })
+}
+
+// The 06:00 hour, in which Calls take the time that these parts leave.
+pub fn hour_with_calls(parts: [(Str, Int)]) -> Hour {
+  hour_of(6, parts + [("Calls", 3600 - parts.sum(part => part.1))])
+}
+
+// `day` is in January 2027, whose 4th is a Monday.
+pub fn morning_of(day: Int, take entries: List<Entry>) -> Morning {
+  Morning { date: time.Date.of(2027, 1, day) else panic("that's a date"), entries }
+}
+
+pub fn as_planned(slot: Slot, late: Int = 0) -> Entry {
+  Entry { name: slot.segment.name, start: slot.start + late, length: slot.length }
+}
+
 pub fn back_to_back(from: Int, parts: [(Str, Int)]) -> List<Entry> {
   var entries = List<Entry>(), start = from
   for (name, seconds) in parts {
@@ -32,4 +54,15 @@ pub fn back_to_back(from: Int, parts: [(Str, Int)]) -> List<Entry> {
 
 pub fn playout_row(name: Str, start: Int, seconds: Int) -> PlayoutRow {
   PlayoutRow { name: Name(name), logged: name, start: TimeOfDay(start), length: Length(seconds) }
+}
+
+// The parts of a generated show. There are few titles, so that names often repeat.
+pub type Title = music | ads | calls
+pub type Minutes = Int where 1 <= it <= 7
+pub type ShortMinutes = Int where 1 <= it <= 5
+pub type Extra = Int where 0 <= it <= 420
+pub type Delay = Int where 16 <= it <= 5400
+
+pub fn titled(parts: [(Title, Minutes)]) -> List<(Str, Int)> {
+  parts.map(((title, minutes)) => (title.name, minutes * 60))
 }

@@ -1,5 +1,9 @@
 import ./logs { PlayoutRow, Skip }
-import ./samples { back_to_back, hour_of, playout_row, six }
+import ./outcomes { reviewed }
+import ./samples {
+  Delay, Extra, Minutes, ShortMinutes, Title, back_to_back, hour_of, hour_with_calls,
+  hours_with_news, morning_of, playout_row, six,
+}
 
 fn joined_from(start: Int, parts: [(Str, Int)]) -> List<Entry> {
   airings.join(
@@ -136,7 +140,8 @@ test "a start up to 15:00 late is never an overrun, however the opening rows run
   expect items.count(item => item.slot is not none) == 5 + steps.count(step => step.1)
 }
 
-// A slow model of sharing, from the ticket's words. `owners` has each airing's position in `slots`.
+// A slow model of what README.md says under "Sharing" and "A late start". `owners` has each
+// airing's position in `slots`.
 fn shared_slowly(
   slots: [Slot],
   matched: Ring,
@@ -191,9 +196,11 @@ fn length_of(rows: [PlayoutRow]) -> Int {
   rows.map(row => row.start + row.length).sorted()[rows.size - 1] - rows[0].start
 }
 
+type Wait = Int where 0 <= it < 5
+
 // A segment near 07:00. If it's `matched`, each of its rows has a wait from the last start, and a
 // length.
-type Part { is_link: Bool, minutes: Minutes, outcome: Outcome, rows: [(Place, Minutes); 5] }
+type Part { is_link: Bool, minutes: Minutes, outcome: Outcome, rows: [(Wait, Minutes); 5] }
 type Outcome = matched | absent | skipped
 
 test "sharing agrees with a slow model, however the airings were matched" (
@@ -208,7 +215,7 @@ test "sharing agrees with a slow model, however the airings were matched" (
       if skips_an_hour { 8 } else { 7 },
       after + [("Calls", 3600 - after.sum(part => part.1))],
     ).slots[..6]
-  var logged = morning(4, []), items = List<Item>(), owners = List<Int>()
+  var logged = morning_of(4, []), items = List<Item>(), owners = List<Int>()
   for at, slot in slots {
     name = slot.segment.name
     if parts[at].outcome is :skipped { logged.skips.push(Skip { name, start: slot.start }) }

@@ -1,10 +1,7 @@
-import time
-import ./logs { Morning }
-import ./samples { back_to_back, hour_of, six }
+import ./samples { back_to_back, hour_of, morning_of, six }
 
 fn drawn(calls: Int) -> Text {
-  date = time.Date.of(2027, 1, 4) else panic("that's a date")
-  morning = Morning { date, entries: back_to_back(six, [("Calls", calls), ("Music", 2700)]) }
+  morning = morning_of(4, back_to_back(six, [("Calls", calls), ("Music", 2700)]))
   reviews = review.review_show([hour_of(6, [("Calls", 900), ("Music", 2700)])], [morning], 15)
   Swell(100.0, reviews).draw(reviews[0]).xml()
 }
