@@ -66,3 +66,10 @@ pub type Delay = Int where 16 <= it <= 5400
 pub fn titled(parts: [(Title, Minutes)]) -> List<(Str, Int)> {
   parts.map(((title, minutes)) => (title.name, minutes * 60))
 }
+
+// Whole steps of five minutes, give or take a second, often land on the rules' edges.
+pub type Steps = Int where -2 <= it <= 2
+pub type Nudge = Int where -1 <= it <= 1
+pub type Shift { steps: Steps, nudge: Nudge }
+
+pub fn Shift.seconds(self) -> Int { 300 * @steps + @nudge }

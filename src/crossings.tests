@@ -1,66 +1,5 @@
-import ./logs { Logbook }
-import ./samples { back_to_back, hour_of, seven, six }
-import ./schedule { Hour, Slot }
-
-type Row { name: Text, start: Int, length: Int }
-
-// The remarks that the report makes of one morning's rows.
-fn remarks_on(hours: [Hour], rows: [Row]) -> List<Text> {
-  var log = "date,start,length,segment\n", logbook = Logbook()
-  for row in rows {
-    log.add("2027-01-04,{times.clock(row.start)},{times.minutes(row.length)},{row.name}\n")
-  }
-
-  logbook.add(log) catch _ { panic("the log is well formed") }
-  text = render(review.review_show(hours, logbook.mornings(), 15))
-  text.lines().filter_map(line => Text(try line.strip_prefix("2027-01-04  ")))
-}
-
-fn missing(remark: Str, slot: Slot) -> Text {
-  "{remark}: {slot.segment.name.text}, planned for {times.clock(slot.start)}"
-}
-
-// Whole steps of five minutes, give or take a second, often land on the rules' edges.
-type Steps = Int where -2 <= it <= 2
-type Nudge = Int where -1 <= it <= 1
-type Shift { steps: Steps, nudge: Nudge }
-
-fn Shift.seconds(self) -> Int { 300 * @steps + @nudge }
-
-// A segment's row may be long enough to end after the rows that follow it.
-type Trace = absent | skipped(Shift) | aired(late: Shift, extra: Shift)
-
-test "a segment is said not to have aired just when the log shows that" (traces: [Trace; 6]) {
-  names: [Str] = ["News", "Music", "Traffic", "Calls", "Sports", "Ads"]
-  hour = hour_of(6, names.map(name => (name, 600)))
-  var aired = List<Row>(), skipped = List<Row>()
-  for at, slot in hour.slots {
-    name = names[at]
-    match traces[at] {
-      :absent => {}
-      :skipped(late) => skipped.push(Row { name, start: slot.start + late.seconds(), length: 0 })
-      :aired(late, extra) => {
-        start = max(slot.start + late.seconds(), hour.start())  // Earlier may be another show's.
-        aired.push(Row { name, start, length: 900 + extra.seconds() })
-      }
-    }
-  }
-
-  var expected = List<Text>()
-  for at, slot in hour.slots {
-    // A morning doesn't count for an hour that was over before anything aired.
-    if traces[at] is :aired(_, _) or aired.all(row => row.start >= hour.end()) { continue }
-    is_after = aired.all(row => row.start + row.length <= slot.start)
-      and traces[at..].all(later => later is not :aired(_, _))
-    is_before = aired.all(row => slot.end() <= row.start)
-      and traces[..at].all(earlier => earlier is not :aired(_, _))
-    was_skipped = traces[at] is :skipped(late) and late.seconds().abs() <= 300
-    is_unknown = (is_after or is_before) and not was_skipped
-    expected.push(missing(if is_unknown { "not logged" } else { "didn't air" }, slot))
-  }
-
-  expect remarks_on([hour], aired + skipped) == expected
-}
+import ./outcomes { Row, missing, remarks_on, rows_from }
+import ./samples { Shift, Steps, hour_of, seven, six }
 
 type NearSeven = Int where 8 <= it < 16
 
@@ -90,11 +29,6 @@ test "a segment that airs within 15:00 of its time is found, in whichever hour" 
   } else {
     expect remarks_on(hours, rows) == []
   }
-}
-
-fn rows_from(start: Int, parts: [(Str, Int)]) -> List<Row> {
-  back_to_back(start, parts)
-    .map(entry => Row { name: entry.name.text, start: entry.start, length: entry.length })
 }
 
 const closing: [(Str, Int)] = [("Traffic", 60), ("Sports", 60), ("Weather", 60)]
@@ -176,7 +110,7 @@ test "two remarks of one hour are joined up to 15:00 apart" {
   expect remarks_on(hours, rows_from(six, aired)) == if is_joined { [] } else { remarks }
 }
 
-test "they aren't joined if the hour has another of either sort" {
+test "two remarks aren't joined if their hour has another of either sort" {
   ads = ("Ads", 60)
   rest = closing + opening + [("Music", 3000)]
   expect remarks_on(around_seven([], [ads, ads]), rows_from(six, [("Calls", 3600), ads] + rest))
