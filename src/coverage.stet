@@ -24,7 +24,7 @@ pub fn Coverage.includes(self, slot: Slot) -> Bool {
   is_within =
     @from is some(from) and @until is some(until) and from < slot.end() and slot.start < until
   is_within or @skips.any(skip => {
-    (skip.start - slot.start).abs() <= skip_reach and skip.name.key == slot.segment.name.key
+    (skip.start - slot.start).abs() <= skip_reach and slot.is_named(skip.name)
   })
 }
 

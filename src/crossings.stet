@@ -81,7 +81,7 @@ fn crossed_from(origin: Origin, hours: [Hour], ring: Ring, item: Item) -> Slot? 
   number = if origin is :same_hour { Int(aired_in.number) } else { nearer_neighbor }
   planned_in = try hours.first_where(hour => hour.number == number)
   [slot] = planned_in.slots.filter(
-    slot => slot.segment.name.key == entry.name.key and ring.fate(slot) is :dropped
+    slot => slot.is_named(entry.name) and ring.fate(slot) is :dropped
   ) else return none
 
   if drift.late_start(slot, entry).abs() > furthest_crossing { return none }

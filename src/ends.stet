@@ -68,7 +68,7 @@ fn nearer_namesakes(item: Item, slots: [Slot], ring: Ring) -> List<Slot> {
   if (entry.length - own.length).abs() <= telling_fit { return [] }
   slots
     .filter(slot => {
-      slot.segment.name.key == entry.name.key
+      slot.is_named(entry.name)
         and (slot.start - own.start).abs() > ordinary_drift
         and drift.late_start(slot, entry).abs() < drift.late_start(own, entry).abs()
         and not ring.items.any(

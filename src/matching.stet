@@ -188,7 +188,7 @@ fn is_owed(at: Size, slots: [Slot], entries: [Entry], held_up: Int) -> Bool {
   }
 
   due = slots.count(
-    slot => slot.start < entry.start and is_namesake(entry, slot) and is_logged(slot, entries)
+    slot => slot.start < entry.start and slot.is_named(entry.name) and is_logged(slot, entries)
   )
   aired =
     entries[..at].count(other => other.end() > slots[0].start and other.name.key == entry.name.key)
@@ -204,10 +204,8 @@ fn ending_show(entry: Entry, slots: [Slot], best: [Lineup?]) -> List<Lineup?> {
 }
 
 fn could_be(entry: Entry, slot: Slot, held_up: Int) -> Bool {
-  -reach < entry.start - slot.start < reach + held_up and is_namesake(entry, slot)
+  -reach < entry.start - slot.start < reach + held_up and slot.is_named(entry.name)
 }
-
-fn is_namesake(entry: Entry, slot: Slot) -> Bool { entry.name.key == slot.segment.name.key }
 
 // A log of part of the show says nothing about the hours before it begins or after it ends.
 fn is_logged(slot: Slot, entries: [Entry]) -> Bool {
@@ -270,7 +268,7 @@ fn find_move(at: Size, slots: [Slot], entries: [Entry], aired_as: [Size?]) -> Mo
 fn only_spare_namesake(entry: Entry, hour: Int, slots: [Slot], aired_as: [Size?]) -> Size? {
   var found: Size? = none
   for at, slot in slots {
-    if aired_as[at] is none and slot.start / times.hour == hour and is_namesake(entry, slot) {
+    if aired_as[at] is none and slot.start / times.hour == hour and slot.is_named(entry.name) {
       if found is not none { return none }
       found = at
     }
@@ -293,7 +291,9 @@ fn rematch_cut_short(slots: [Slot], entries: [Entry], edit aired_as: [Size?]) {
 // Returns an entry's slot and a better one, with only dropped slots between the two.
 fn find_cut_short(slots: [Slot], entries: [Entry], aired_as: [Size?]) -> (Size, Size)? {
   claim if result is some((from, to)) {
-    aired_as[to] is none and aired_as[from] is some(at) and is_namesake(entries[at], slots[to])
+    aired_as[to] is none
+      and aired_as[from] is some(at)
+      and entries[at].name.key == slots[to].segment.name.key
   }
 
   var first_free: Size = 0
@@ -317,7 +317,7 @@ fn find_cut_short(slots: [Slot], entries: [Entry], aired_as: [Size?]) -> (Size, 
 // length by a second, so that a late segment that kept its length stays where it is.
 fn is_cut_short(entry: Entry, slot: Slot, rival: Slot) -> Bool {
   apart = drift.late_start(slot, entry).abs()
-  is_namesake(entry, slot)
+  slot.is_named(entry.name)
     and entry.length <= slot.length
     and apart < drift.late_start(rival, entry).abs()
     and apart <= min(near, 60 * (entry.length - rival.length).abs())

@@ -1,6 +1,7 @@
 // The fitted plan. Everything that's printed or drawn as planned comes from an `Hour`.
 import ./fit { Impossible, Step }
 import ./plan { Draft, HourNumber, Segment }
+import ./sheet { Name }
 import ./times { Length, TimeOfDay }
 
 // A segment and its place. `start` counts seconds from midnight, as the times in a log do.
@@ -8,6 +9,7 @@ pub data Slot { segment: Segment, start: TimeOfDay, length: Length }
 
 pub fn Slot.end(self) -> Int { @start + @length }
 pub fn Slot.is_fixed(self) -> Bool { @segment.timing.fixed_start is not none }
+pub fn Slot.is_named(self, name: Name) -> Bool { @segment.name.key == name.key }
 
 pub type Hour { pub readonly number: HourNumber, pub readonly slots: List<Slot> }
   // The ring totals exactly 3,600 seconds, with no gap and no overlap.

@@ -169,7 +169,7 @@ fn free_namesakes(
         and every other in found { not is_beyond(other, slots[latest], step) }
     }
 
-    if slot.segment.name.key == slots[own].segment.name.key and scope.includes(slot) {
+    if slot.is_named(slots[own].segment.name) and scope.includes(slot) {
       found.push(slot)
       latest = at
     }
