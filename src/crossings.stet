@@ -30,7 +30,7 @@ fn match_crossings(hours: [Hour], morning: Morning, matched: Ring, tolerance: Se
 
     ring = whole_ring(morning, ring.items.map(item => {
       slot = crossed_from(origin, hours, ring, item) else return item
-      Item { ..item, slot, overrun: drift.overrun(slot, item.entry, tolerance) }
+      Item.matched(item.entry, slot, tolerance)
     }))
   }
 

@@ -48,7 +48,7 @@ fn rematch(
   item = ring.items[at]
   for slot in nearer_namesakes(item, slots, ring) {
     var items = copy ring.items
-    items[at] = Item { ..item, slot, overrun: drift.overrun(slot, item.entry, tolerance) }
+    items[at] = Item.matched(item.entry, slot, tolerance)
     rematched = whole_ring(morning, items)
     if rematched.count_dropped(hours) < ring.count_dropped(hours) { return rematched }
   }

@@ -1,7 +1,8 @@
 // Short ways for tests to ask what the program makes of one morning, at the usual tolerance.
+import ./items { Item }
 import ./logs { Entry, Logbook }
 import ./report
-import ./review { Item, review_show }
+import ./review { review_show }
 import ./samples { back_to_back, morning_of }
 import ./schedule { Hour, Slot }
 import ./times

@@ -5,6 +5,7 @@ import time
 import ./airings
 import ./coverage { Coverage }
 import ./drift { Habit }
+import ./items { Item, is_fair_item }
 import ./jingles
 import ./logs { Entry, Morning }
 import ./matching
@@ -28,17 +29,6 @@ pub data Ring { date: time.Date, items: List<Item>, jingles: List<Span>, coverag
 
 // What became of a planned segment on one morning.
 pub type Fate = aired | dropped | not_logged
-
-// `slot` is none for an entry that isn't in the plan, and then `overrun` is 0.
-pub data Item { entry: Entry, slot: Slot?, overrun: Int }
-
-// A late entry still belongs to the hour that it was planned for.
-pub fn Item.belongs_to(self, hour: Hour) -> Bool {
-  start = @slot?.start else @entry.start
-  hour.start() <= start < hour.end()
-}
-
-pub fn Item.is_unplanned_in(self, hour: Hour) -> Bool { @slot is none and @belongs_to(hour) }
 
 // The median lateness of a segment's start and of its end, if it ever aired.
 pub fn History.usual_lateness(self) -> (Int, Int)? {
@@ -184,18 +174,6 @@ spec fn is_fair(ring: Ring, tolerance: Int) -> Bool {
   every item in ring.items { is_fair_item(item, tolerance) }
 }
 
-// The item's slot has its name, and its overrun is just the time that it added.
-spec fn is_fair_item(item: Item, tolerance: Int) -> Bool {
-  slot = item.slot else return item.overrun == 0
-  added = if drift.ran_long(slot, item.entry, tolerance) {
-    drift.time_added(slot, item.entry)
-  } else {
-    0
-  }
-
-  item.entry.name.key == slot.segment.name.key and item.overrun == added
-}
-
 // Each slot has a history, whose airings are what the rings show in it, and whose habit is theirs.
 spec fn has_own_histories(review: Review, tolerance: Seconds) -> Bool {
   review.segments.map(segment => segment.slot) == review.hour.slots
@@ -297,16 +275,23 @@ fn match_morning(slots: [Slot], morning: Morning, tolerance: Seconds) -> Ring {
 
   claim every entry, item in result.items { item.slot is none or aired_as.has(entry) }
 
-  var items = morning.entries.map(entry => Item { entry, slot: none, overrun: 0 })
+  var slot_of = List<Size?>.filled(morning.entries.size, none)
   for at, found in matching.match_entries(slots, morning.entries) {
     invariant every done in 0..at {
-      if aired_as[done] is some(entry) { items[entry].slot == slots[done] }
+      if aired_as[done] is some(entry) { slot_of[entry] == done }
     }
 
-    edit item = items[found else continue]
-    item.slot = slots[at]
-    item.overrun = drift.overrun(slots[at], item.entry, tolerance)
+    invariant every entry, slot in slot_of {
+      if slot is some(done) { done < at and aired_as[done] == entry }
+    }
+
+    if found is some(entry) { slot_of[entry] = at }
   }
+
+  items = List.filled_by(morning.entries.size, at => {
+    slot = slot_of[at] else return Item.unplanned(morning.entries[at])
+    Item.matched(morning.entries[at], slots[slot], tolerance)
+  })
 
   whole_ring(morning, items)
 }

@@ -3,9 +3,10 @@ import markup
 import zone
 import ./dial { Band, number }
 import ./drift
+import ./items { Item }
 import ./logs { Entry }
 import ./report
-import ./review { Item, Review, Ring }
+import ./review { Review, Ring }
 import ./schedule { Hour }
 import ./times
 

@@ -46,7 +46,7 @@ fn share_airings(slots: [Slot], morning: Morning, take matched: Ring, tolerance:
     }
   }
 
-  if not matched.items.any(item => item.may_be_shared(tolerance)) { return matched }
+  if not matched.items.any(item => may_be_shared(item, tolerance)) { return matched }
 
   // This stays as it is, so that one sharing can't free a "not logged" segment for the next.
   scope = Scope(slots, morning, matched.coverage)
@@ -103,8 +103,10 @@ spec fn is_sharing_of(parts: [Item], items: [Item]) -> Bool {
 }
 
 // This goes by length alone, so an airing that began early may be shared though it has no overrun.
-fn Item.may_be_shared(self, tolerance: Seconds) -> Bool {
-  @entry.rows.size > 1 and @slot is some(slot) and @entry.length - slot.length > tolerance
+fn may_be_shared(item: Item, tolerance: Seconds) -> Bool {
+  item.entry.rows.size > 1
+    and item.slot is some(slot)
+    and item.entry.length - slot.length > tolerance
 }
 
 // Returns an item's parts, or just the item if nothing is shared.
@@ -124,20 +126,13 @@ fn share(
   }
 
   own = item.slot else return [item]
-  if not item.may_be_shared(tolerance) { return [item] }
+  if not may_be_shared(item, tolerance) { return [item] }
   at = slots.find(own) else panic("a matched slot is in the plan")
   earlier = free_namesakes(slots, at, -1, taken, scope).reversed()
   takers = earlier + [own] + free_namesakes(slots, at, 1, taken, scope)
   parts = airings.deal(item.entry.rows, takers.map(slot => slot.length))
   if parts.size <= earlier.size { return [item] }  // The rows ran out before its own slot.
-  items = List.filled_by(parts.size, i => {
-    Item {
-      entry: parts[i],
-      slot: takers[i],
-      overrun: drift.overrun(takers[i], parts[i], tolerance),
-    }
-  })
-
+  items = List.filled_by(parts.size, i => Item.matched(parts[i], takers[i], tolerance))
   proof flat_map_same(items, part => part.entry.rows, parts, part => part.rows)
   items
 }
