@@ -14,20 +14,20 @@ fn rematch_ends(
   hours: [Hour],
   slots: [Slot],
   morning: Morning,
-  take matched: Ring,
+  take matched: Reading,
   tolerance: Seconds,
-) -> Ring {
+) -> Reading {
   proved require is_reading_of(matched, morning, tolerance)
   claim is_reading_of(result, morning, tolerance) and is_no_worse(result, matched, hours)
 
   first = matched.items.find_where(item => item.slot is not none) else return matched
   last = matched.items.find_last_where(item => item.slot is not none) else panic("there's a first")
-  ring = rematch(first, hours, slots, morning, matched, tolerance)
-  rematch(last, hours, slots, morning, ring, tolerance)
+  reading = rematch(first, hours, slots, morning, matched, tolerance)
+  rematch(last, hours, slots, morning, reading, tolerance)
 }
 
 // No airing loses its match, no segment gets two, and any change leaves fewer "didn't air".
-spec fn is_no_worse(after: Ring, before: Ring, hours: [Hour]) -> Bool {
+spec fn is_no_worse(after: Reading, before: Reading, hours: [Hour]) -> Bool {
   after.items.size == before.items.size
     and (every at, item in after.items { (item.slot is none) == (before.items[at].slot is none) })
     and (have_own_slots(after.items) or not have_own_slots(before.items))
@@ -39,28 +39,28 @@ fn rematch(
   hours: [Hour],
   slots: [Slot],
   morning: Morning,
-  take ring: Ring,
+  take reading: Reading,
   tolerance: Seconds,
-) -> Ring {
-  proved require is_reading_of(ring, morning, tolerance)
-  claim is_reading_of(result, morning, tolerance) and is_no_worse(result, ring, hours)
+) -> Reading {
+  proved require is_reading_of(reading, morning, tolerance)
+  claim is_reading_of(result, morning, tolerance) and is_no_worse(result, reading, hours)
 
-  item = ring.items[at]
-  for slot in nearer_namesakes(item, slots, ring) {
-    var items = copy ring.items
+  item = reading.items[at]
+  for slot in nearer_namesakes(item, slots, reading) {
+    var items = copy reading.items
     items[at] = Item.matched(item.entry, slot, tolerance)
-    rematched = whole_ring(morning, items)
-    if rematched.count_dropped(hours) < ring.count_dropped(hours) { return rematched }
+    rematched = Reading(morning, items)
+    if rematched.count_dropped(hours) < reading.count_dropped(hours) { return rematched }
   }
 
-  ring
+  reading
 }
 
 // The unmatched slots that an item may really have been: the nearest first, and then the earlier.
-fn nearer_namesakes(item: Item, slots: [Slot], ring: Ring) -> List<Slot> {
+fn nearer_namesakes(item: Item, slots: [Slot], reading: Reading) -> List<Slot> {
   claim every slot in result {
     slot.segment.name.key == item.entry.name.key
-      and every other in ring.items { other.slot != slot }
+      and every other in reading.items { other.slot != slot }
   }
 
   entry = item.entry
@@ -71,7 +71,7 @@ fn nearer_namesakes(item: Item, slots: [Slot], ring: Ring) -> List<Slot> {
       slot.is_named(entry.name)
         and (slot.start - own.start).abs() > ordinary_drift
         and drift.late_start(slot, entry).abs() < drift.late_start(own, entry).abs()
-        and not ring.items.any(
+        and not reading.items.any(
           other => other.slot is some(taken) and is_on_the_way(taken, own, slot)
         )
     })
@@ -84,7 +84,7 @@ fn is_on_the_way(slot: Slot, from: Slot, to: Slot) -> Bool {
 }
 
 // How many times a whole morning's reports would say "didn't air".
-fn Ring.count_dropped(self, hours: [Hour]) -> Int {
+fn Reading.count_dropped(self, hours: [Hour]) -> Int {
   // This runs for each namesake that's tried, and `fate` would search the items for every slot.
   aired = Set.of(@items.filter_map(item => item.slot?.start))
   hours.sum(hour => {

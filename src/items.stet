@@ -1,4 +1,6 @@
 // An entry of a log, together with the planned segment that it's taken to be.
+import ./airings
+import ./coverage { Coverage }
 import ./drift
 import ./logs { Entry }
 import ./schedule { Hour, Slot }
@@ -21,6 +23,37 @@ pub fn Item.belongs_to(self, hour: Hour) -> Bool {
 }
 
 pub fn Item.is_unplanned_in(self, hour: Hour) -> Bool { @slot is none and @belongs_to(hour) }
+
+// What became of a planned segment on one morning.
+pub type Fate = aired | dropped | not_logged
+
+pub fn fate_of(slot: Slot, items: [Item], coverage: Coverage) -> Fate {
+  if airing_in(slot, items) is not none { return :aired }
+  if coverage.includes(slot) { :dropped } else { :not_logged }
+}
+
+// Returns what aired in this slot, or none if it was either dropped or not logged.
+pub fn airing_in(slot: Slot, items: [Item]) -> Entry? {
+  // Starts are compared first for speed.
+  item = try items.first_where(
+    item => item.slot is some(own) and own.start == slot.start and own == slot
+  )
+  item.entry
+}
+
+pub spec fn entry_in(slot: Slot, items: [Item]) -> Entry? {
+  items.first_where(item => item.slot == slot)?.entry
+}
+
+pub spec fn were_logged(items: [Item], entries: [Entry]) -> Bool {
+  every item in items {
+    any entry in entries { airings.is_cut_from(item.entry, entry) }
+  }
+}
+
+pub spec fn are_fair(items: [Item], tolerance: Int) -> Bool {
+  every item in items { is_fair_item(item, tolerance) }
+}
 
 // The item's slot has its name, and its overrun is just the time that it added.
 pub spec fn is_fair_item(item: Item, tolerance: Int) -> Bool {

@@ -5,7 +5,7 @@ import time
 import ./airings
 import ./coverage { Coverage }
 import ./drift { Habit }
-import ./items { Item, is_fair_item }
+import ./items { Fate, Item, airing_in, are_fair, entry_in, fate_of, is_fair_item, were_logged }
 import ./jingles
 import ./logs { Entry, Morning }
 import ./matching
@@ -23,12 +23,17 @@ pub type Review {
 // A planned segment, with an entry for each morning that it aired.
 pub data History { slot: Slot, airings: List<Entry>, habit: Habit? }
 
+// A whole morning, across all of the plan's hours.
+pub type Reading {
+  pub readonly date: time.Date,
+  pub readonly items: List<Item>,
+  pub readonly jingles: List<Span>,
+  pub readonly coverage: Coverage,
+}
+
 // One morning of one hour: the hour's own entries, and any others that were on air during it.
 // `jingles` are those that were on air during it too, but `coverage` is the whole morning's.
 pub data Ring { date: time.Date, items: List<Item>, jingles: List<Span>, coverage: Coverage }
-
-// What became of a planned segment on one morning.
-pub type Fate = aired | dropped | not_logged
 
 // The median lateness of a segment's start and of its end, if it ever aired.
 pub fn History.usual_lateness(self) -> (Int, Int)? {
@@ -63,13 +68,15 @@ pub fn review_show(hours: [Hour], mornings: [Morning], tolerance: Seconds) -> Li
   spec planned = hours.flat_map(hour => copy hour.slots)
   spec matched = mornings.map(morning => read_morning(hours, planned, morning, tolerance))
   claim every review in result {
-    every segment in review.segments { segment.airings == entries_in(segment.slot, matched) }
+    every segment in review.segments {
+      segment.airings == entries_matched_to(segment.slot, matched)
+    }
   }
 
   // A ring shows only what its own morning logged, and blames each entry for just what it added.
   claim every review in result {
     every ring in review.rings {
-      is_fair(ring, tolerance) and any morning in mornings { is_from(ring, morning) }
+      are_fair(ring.items, tolerance) and any morning in mornings { is_from(ring, morning) }
     }
   }
 
@@ -119,25 +126,22 @@ pub fn review_show(hours: [Hour], mornings: [Morning], tolerance: Seconds) -> Li
   }
 
   slots = hours.flat_map(hour => copy hour.slots)
-  whole_mornings = mornings.map(morning => read_morning(hours, slots, morning, tolerance))
-  prove every at, ring in whole_mornings {
-    is_fair(ring, tolerance) and is_from(ring, mornings[at])
-  }
-
+  readings = mornings.map(morning => read_morning(hours, slots, morning, tolerance))
+  prove are_fair_readings(readings, mornings, tolerance)
   prove every slot: Slot {
-    long_airings(slot, whole_mornings, tolerance)
+    long_airings(slot, readings, tolerance)
       <= mornings.count(morning => has_long_namesake(morning, slot, tolerance))
   } by {
-    long_airings_were_logged(slot, whole_mornings, mornings, tolerance)
+    long_airings_were_logged(slot, readings, mornings, tolerance)
   }
 
-  reviews = hours.map(hour => review_hour(hour, whole_mornings, tolerance))
+  reviews = hours.map(hour => review_hour(hour, readings, tolerance))
   prove every review in reviews {
     every ring in review.rings {
-      is_fair(ring, tolerance) and any morning in mornings { is_from(ring, morning) }
+      are_fair(ring.items, tolerance) and any morning in mornings { is_from(ring, morning) }
     }
   } by {
-    parts_stay_fair(review.rings, whole_mornings, mornings, tolerance)
+    parts_stay_fair(review.rings, readings, mornings, tolerance)
   }
 
   reviews
@@ -149,29 +153,23 @@ spec fn has_long_namesake(morning: Morning, slot: Slot, tolerance: Int) -> Bool 
   }
 }
 
-spec fn entry_in(slot: Slot, ring: Ring) -> Entry? {
-  ring.items.first_where(item => item.slot == slot)?.entry
+spec fn entries_in(slot: Slot, rings: [Ring]) -> [Entry] {
+  rings.filter_map(ring => entry_in(slot, ring.items))
 }
 
-spec fn entries_in(slot: Slot, rings: [Ring]) -> [Entry] {
-  rings.filter_map(ring => entry_in(slot, ring))
+spec fn entries_matched_to(slot: Slot, readings: [Reading]) -> [Entry] {
+  readings.filter_map(reading => entry_in(slot, reading.items))
 }
 
 spec fn is_from(ring: Ring, morning: Morning) -> Bool {
-  ring.date == morning.date and every item in ring.items {
-    any entry in morning.entries { airings.is_cut_from(item.entry, entry) }
-  }
+  ring.date == morning.date and were_logged(ring.items, morning.entries)
 }
 
-spec fn has_own_coverage(ring: Ring, morning: Morning) -> Bool {
-  aired = ring.items.filter_map(item => item.slot)
+spec fn has_own_coverage(reading: Reading, morning: Morning) -> Bool {
+  aired = reading.items.filter_map(item => item.slot)
   every slot: Slot {
-    ring.coverage.includes(slot) == not coverage.is_unlogged(slot, morning, aired)
+    reading.coverage.includes(slot) == not coverage.is_unlogged(slot, morning, aired)
   }
-}
-
-spec fn is_fair(ring: Ring, tolerance: Int) -> Bool {
-  every item in ring.items { is_fair_item(item, tolerance) }
 }
 
 // Each slot has a history, whose airings are what the rings show in it, and whose habit is theirs.
@@ -183,13 +181,13 @@ spec fn has_own_histories(review: Review, tolerance: Seconds) -> Bool {
     }
 }
 
-fn review_hour(hour: Hour, whole_mornings: [Ring], tolerance: Seconds) -> Review {
+fn review_hour(hour: Hour, readings: [Reading], tolerance: Seconds) -> Review {
   claim result.hour == hour and has_own_histories(result, tolerance)
   claim every ring in result.rings {
-    any whole in whole_mornings { is_part_of(ring, whole) }
+    any whole in readings { is_part_of(ring, whole) }
   }
 
-  claim every whole in whole_mornings {
+  claim every whole in readings {
     if whole.items.any(item => is_on_at_half_past(item.entry, hour)) {
       result.rings.any(ring => ring.date == whole.date)
     }
@@ -197,39 +195,40 @@ fn review_hour(hour: Hour, whole_mornings: [Ring], tolerance: Seconds) -> Review
 
   // No airing is lost by cutting the mornings into hours, however late it was.
   claim every segment in result.segments {
-    segment.airings == entries_in(segment.slot, whole_mornings)
+    segment.airings == entries_matched_to(segment.slot, readings)
   }
 
-  rings = whole_mornings.filter_map(morning => part_in(hour, morning))
+  rings = readings.filter_map(reading => part_in(hour, reading))
   prove every slot in hour.slots {
-    entries_in(slot, rings) == entries_in(slot, whole_mornings)
+    entries_in(slot, rings) == entries_matched_to(slot, readings)
   } by {
-    parts_keep_airings(hour, slot, whole_mornings)
+    parts_keep_airings(hour, slot, readings)
   }
 
   Review { hour, segments: hour.slots.map(slot => history(slot, rings, tolerance)), rings }
 }
 
-spec fn is_part_of(ring: Ring, whole: Ring) -> Bool {
+spec fn is_part_of(ring: Ring, whole: Reading) -> Bool {
   ring.date == whole.date
     and ring.coverage == whole.coverage
     and every item in ring.items { whole.items.has(item) }
 }
 
-// A ring of all the morning's entries.
-spec fn is_reading_of(ring: Ring, morning: Morning, tolerance: Int) -> Bool {
-  ring.date == morning.date
-    and ring.items.map(item => item.entry) == morning.entries
-    and is_fair(ring, tolerance)
-    and has_own_coverage(ring, morning)
+// The reading has an item for each of the morning's entries, as it does until rows are shared.
+spec fn is_reading_of(reading: Reading, morning: Morning, tolerance: Int) -> Bool {
+  reading.date == morning.date
+    and reading.items.map(item => item.entry) == morning.entries
+    and are_fair(reading.items, tolerance)
+    and has_own_coverage(reading, morning)
 }
 
 // `slots` are those of all the `hours`.
-fn read_morning(hours: [Hour], slots: [Slot], morning: Morning, tolerance: Seconds) -> Ring {
+fn read_morning(hours: [Hour], slots: [Slot], morning: Morning, tolerance: Seconds) -> Reading {
   proved require every i in 1..hours.size { hours[i - 1].number < hours[i].number }
   proved require every entry in morning.entries { airings.is_well_formed(entry) }
-  claim is_from(result, morning)
-    and is_fair(result, tolerance)
+  claim result.date == morning.date
+    and were_logged(result.items, morning.entries)
+    and are_fair(result.items, tolerance)
     and has_own_coverage(result, morning)
   claim if morning.entries.all(entry => entry.rows.is_empty()) {
     is_reading_of(result, morning, tolerance)
@@ -250,21 +249,21 @@ fn read_morning(hours: [Hour], slots: [Slot], morning: Morning, tolerance: Secon
   matched = match_crossings(hours, morning, rematched, tolerance)
   proof flat_map_same(matched.items, item => item.entry.rows, morning.entries, entry => entry.rows)
   spec items = matched.items
-  ring = share_airings(slots, morning, matched, tolerance)
+  reading = share_airings(slots, morning, matched, tolerance)
   prove every at, entry in morning.entries {
     every second: Int {
       if airings.has_row_at(entry, second) {
-        any item in ring.items { item.entry.start <= second < item.entry.end() }
+        any item in reading.items { item.entry.start <= second < item.entry.end() }
       }
     }
   } by {
-    sharing_keeps_time(ring.items, items, items[at], second)
+    sharing_keeps_time(reading.items, items, items[at], second)
   }
 
-  ring
+  reading
 }
 
-fn match_morning(slots: [Slot], morning: Morning, tolerance: Seconds) -> Ring {
+fn match_morning(slots: [Slot], morning: Morning, tolerance: Seconds) -> Reading {
   claim is_reading_of(result, morning, tolerance)
 
   // An item has the slot that the matching gave its entry, and no other.
@@ -293,32 +292,40 @@ fn match_morning(slots: [Slot], morning: Morning, tolerance: Seconds) -> Ring {
     Item.matched(morning.entries[at], slots[slot], tolerance)
   })
 
-  whole_ring(morning, items)
+  Reading(morning, items)
 }
 
-fn whole_ring(morning: Morning, take items: List<Item>) -> Ring {
+fn Reading.new(morning: Morning, take items: List<Item>) -> Reading {
   aired = items.filter_map(item => item.slot)
-  Ring { date: morning.date, items, jingles: morning.jingles, coverage: Coverage(morning, aired) }
+  Reading {
+    date: morning.date,
+    items,
+    jingles: morning.jingles,
+    coverage: Coverage(morning, aired),
+  }
 }
 
-fn part_in(hour: Hour, morning: Ring) -> Ring? {
-  claim if result is some(ring) { is_part_of(ring, morning) }
+fn part_in(hour: Hour, reading: Reading) -> Ring? {
+  claim if result is some(ring) { is_part_of(ring, reading) }
   claim every slot in hour.slots {
-    entry_in(slot, morning) == if result is some(ring) { entry_in(slot, ring) } else { none }
+    entry_in(slot, reading.items)
+      == if result is some(ring) { entry_in(slot, ring.items) } else { none }
   }
 
-  claim if morning.items.any(item => is_on_at_half_past(item.entry, hour)) { result is not none }
+  claim if reading.items.any(item => is_on_at_half_past(item.entry, hour)) { result is not none }
 
-  if not morning.counts_for(hour) { return none }
-  items = morning.items.filter(item => {
+  if not reading.counts_for(hour) { return none }
+  items = reading.items.filter(item => {
     item.belongs_to(hour) or (item.entry.start < hour.end() and item.entry.end() > hour.start())
   })
 
-  on_air = morning.jingles.filter(jingle => jingle.start < hour.end() and jingle.end > hour.start())
-  Ring { date: morning.date, items, jingles: on_air, coverage: morning.coverage }
+  on_air = reading.jingles.filter(jingle => jingle.start < hour.end() and jingle.end > hour.start())
+  Ring { date: reading.date, items, jingles: on_air, coverage: reading.coverage }
 }
 
-fn Ring.counts_for(self, hour: Hour) -> Bool {
+fn Reading.fate(self, slot: Slot) -> Fate { fate_of(slot, @items, @coverage) }
+
+fn Reading.counts_for(self, hour: Hour) -> Bool {
   @items.any(item => item.belongs_to(hour) or is_on_at_half_past(item.entry, hour))
 }
 
@@ -326,20 +333,11 @@ fn is_on_at_half_past(entry: Entry, hour: Hour) -> Bool {
   entry.start <= hour.start() + times.hour / 2 < entry.end()
 }
 
-// Returns what aired in this slot, or none if it was dropped. Starts are compared first for speed.
-pub fn Ring.airing(self, slot: Slot) -> Entry? {
-  item = try @items.first_where(
-    item => item.slot is some(own) and own.start == slot.start and own == slot
-  )
-  item.entry
-}
-
 pub fn Ring.fate(self, slot: Slot) -> Fate {
-  claim (result is :aired) == (entry_in(slot, self) is not none)
+  claim (result is :aired) == (entry_in(slot, @items) is not none)
   claim result is :aired or (result is :dropped) == @coverage.includes(slot)
 
-  if @airing(slot) is not none { return :aired }
-  if @coverage.includes(slot) { :dropped } else { :not_logged }
+  fate_of(slot, @items, @coverage)
 }
 
 pub fn Ring.jingles_between_segments(self, hour: Hour) -> List<Span> {
@@ -351,6 +349,6 @@ fn history(slot: Slot, rings: [Ring], tolerance: Seconds) -> History {
   claim result.slot == slot and result.airings == entries_in(slot, rings)
   claim drift.is_habit_of(result.habit, slot, result.airings, tolerance)
 
-  airings = rings.filter_map(ring => ring.airing(slot))
+  airings = rings.filter_map(ring => airing_in(slot, ring.items))
   History { slot, airings, habit: drift.habit(slot, airings, tolerance) }
 }

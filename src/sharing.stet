@@ -23,11 +23,16 @@ fn Scope.includes(self, slot: Slot) -> Bool {
 }
 
 // `slots` are those of every planned hour, in order.
-fn share_airings(slots: [Slot], morning: Morning, take matched: Ring, tolerance: Seconds) -> Ring {
+fn share_airings(
+  slots: [Slot],
+  morning: Morning,
+  take matched: Reading,
+  tolerance: Seconds,
+) -> Reading {
   proved require is_reading_of(matched, morning, tolerance)
   proved require every entry in morning.entries { airings.is_well_formed(entry) }
   claim result.date == morning.date
-    and is_fair(result, tolerance)
+    and are_fair(result.items, tolerance)
     and has_own_coverage(result, morning)
   claim is_sharing_of(result.items, matched.items)
 
@@ -77,7 +82,7 @@ fn share_airings(slots: [Slot], morning: Morning, take matched: Ring, tolerance:
     items.append(parts)
   }
 
-  whole_ring(morning, items)
+  Reading(morning, items)
 }
 
 spec fn precedes_late_start(slot: Slot, slots: [Slot], morning: Morning) -> Bool {

@@ -144,7 +144,7 @@ test "a start up to 15:00 late is never an overrun, however the opening rows run
 // airing's position in `slots`.
 fn shared_slowly(
   slots: [Slot],
-  matched: Ring,
+  matched: Reading,
   owners: [Int],
   tolerance: Int,
 ) -> List<(Int, List<PlayoutRow>)> {
@@ -232,7 +232,7 @@ test "sharing agrees with a slow model, however the airings were matched" (
     owners.push(at)
   }
 
-  matched = whole_ring(logged, items)
+  matched = Reading(logged, items)
   expected = shared_slowly(slots, matched, owners, tolerance).map(((owner, rows)) => {
     entry = Entry { name: rows[0].name, start: rows[0].start, length: length_of(rows), rows }
     Item { entry, slot: slots[owner], overrun: drift.overrun(slots[owner], entry, tolerance) }
