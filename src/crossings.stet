@@ -1,6 +1,7 @@
 // Finds the segments that crossed others, as a break does when it's held for the news. It works on
-// what the matching left over, which would otherwise be listed as two remarks.
-part of review
+// what the matching left over, which would otherwise be listed as two remarks. reading.stet says
+// why `match_moved` leaves these.
+part of reading
 
 const furthest_crossing = 15 * 60
 

@@ -1,7 +1,7 @@
 // Looks again at the two ends of a morning's log. The matching goes by length before time, and an
 // airing there has no neighbor on one side to hold it in place. So if it ran long, it may have been
 // taken for a distant namesake.
-part of review
+part of reading
 
 // An airing that's this close to its segment's length is that segment, however late or early.
 const telling_fit = 5

@@ -1,5 +1,6 @@
 import ./outcomes { verdicts }
 import ./report
+import ./review { review_show }
 import ./samples {
   Extra, Minutes, Title, as_planned, back_to_back, hour_of, hour_with_calls, hours_with_news,
   morning_of, six, titled,

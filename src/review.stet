@@ -1,14 +1,14 @@
 // Sets every morning beside the plan, an hour at a time. The report and the chart both show this.
-part crossings, ends, sharing, proofs/review
+part proofs/review
 
 import time
 import ./airings
 import ./coverage { Coverage }
 import ./drift { Habit }
-import ./items { Fate, Item, airing_in, are_fair, entry_in, fate_of, is_fair_item, were_logged }
+import ./items { Fate, Item, airing_in, are_fair, entry_in, fate_of, were_logged }
 import ./jingles
 import ./logs { Entry, Morning }
-import ./matching
+import ./reading { Reading, is_on_at_half_past, read_morning }
 import ./schedule { Hour, Slot }
 import ./times { Seconds, Span, TimeOfDay }
 
@@ -22,14 +22,6 @@ pub type Review {
 
 // A planned segment, with an entry for each morning that it aired.
 pub data History { slot: Slot, airings: List<Entry>, habit: Habit? }
-
-// A whole morning, across all of the plan's hours.
-pub type Reading {
-  pub readonly date: time.Date,
-  pub readonly items: List<Item>,
-  pub readonly jingles: List<Span>,
-  pub readonly coverage: Coverage,
-}
 
 // One morning of one hour: the hour's own entries, and any others that were on air during it.
 // `jingles` are those that were on air during it too, but `coverage` is the whole morning's.
@@ -165,13 +157,6 @@ spec fn is_from(ring: Ring, morning: Morning) -> Bool {
   ring.date == morning.date and were_logged(ring.items, morning.entries)
 }
 
-spec fn has_own_coverage(reading: Reading, morning: Morning) -> Bool {
-  aired = reading.items.filter_map(item => item.slot)
-  every slot: Slot {
-    reading.coverage.includes(slot) == not coverage.is_unlogged(slot, morning, aired)
-  }
-}
-
 // Each slot has a history, whose airings are what the rings show in it, and whose habit is theirs.
 spec fn has_own_histories(review: Review, tolerance: Seconds) -> Bool {
   review.segments.map(segment => segment.slot) == review.hour.slots
@@ -214,97 +199,6 @@ spec fn is_part_of(ring: Ring, whole: Reading) -> Bool {
     and every item in ring.items { whole.items.has(item) }
 }
 
-// The reading has an item for each of the morning's entries, as it does until rows are shared.
-spec fn is_reading_of(reading: Reading, morning: Morning, tolerance: Int) -> Bool {
-  reading.date == morning.date
-    and reading.items.map(item => item.entry) == morning.entries
-    and are_fair(reading.items, tolerance)
-    and has_own_coverage(reading, morning)
-}
-
-// `slots` are those of all the `hours`.
-fn read_morning(hours: [Hour], slots: [Slot], morning: Morning, tolerance: Seconds) -> Reading {
-  proved require every i in 1..hours.size { hours[i - 1].number < hours[i].number }
-  proved require every entry in morning.entries { airings.is_well_formed(entry) }
-  claim result.date == morning.date
-    and were_logged(result.items, morning.entries)
-    and are_fair(result.items, tolerance)
-    and has_own_coverage(result, morning)
-  claim if morning.entries.all(entry => entry.rows.is_empty()) {
-    is_reading_of(result, morning, tolerance)
-  }
-
-  // Every row is still in exactly one airing, which is on air whenever that row is.
-  claim result.items.flat_map(item => item.entry.rows) == airings.rows_of(morning.entries)
-  claim every entry in morning.entries {
-    every second: Int {
-      if airings.has_row_at(entry, second) {
-        any item in result.items { item.entry.start <= second < item.entry.end() }
-      }
-    }
-  }
-
-  lined_up = match_morning(slots, morning, tolerance)
-  rematched = rematch_ends(hours, slots, morning, lined_up, tolerance)
-  matched = match_crossings(hours, morning, rematched, tolerance)
-  proof flat_map_same(matched.items, item => item.entry.rows, morning.entries, entry => entry.rows)
-  spec items = matched.items
-  reading = share_airings(slots, morning, matched, tolerance)
-  prove every at, entry in morning.entries {
-    every second: Int {
-      if airings.has_row_at(entry, second) {
-        any item in reading.items { item.entry.start <= second < item.entry.end() }
-      }
-    }
-  } by {
-    sharing_keeps_time(reading.items, items, items[at], second)
-  }
-
-  reading
-}
-
-fn match_morning(slots: [Slot], morning: Morning, tolerance: Seconds) -> Reading {
-  claim is_reading_of(result, morning, tolerance)
-
-  // An item has the slot that the matching gave its entry, and no other.
-  spec aired_as = matching.match_entries(slots, morning.entries)
-  claim every at, found in aired_as {
-    if found is some(entry) { result.items[entry].slot == slots[at] }
-  }
-
-  claim every entry, item in result.items { item.slot is none or aired_as.has(entry) }
-
-  var slot_of = List<Size?>.filled(morning.entries.size, none)
-  for at, found in matching.match_entries(slots, morning.entries) {
-    invariant every done in 0..at {
-      if aired_as[done] is some(entry) { slot_of[entry] == done }
-    }
-
-    invariant every entry, slot in slot_of {
-      if slot is some(done) { done < at and aired_as[done] == entry }
-    }
-
-    if found is some(entry) { slot_of[entry] = at }
-  }
-
-  items = List.filled_by(morning.entries.size, at => {
-    slot = slot_of[at] else return Item.unplanned(morning.entries[at])
-    Item.matched(morning.entries[at], slots[slot], tolerance)
-  })
-
-  Reading(morning, items)
-}
-
-fn Reading.new(morning: Morning, take items: List<Item>) -> Reading {
-  aired = items.filter_map(item => item.slot)
-  Reading {
-    date: morning.date,
-    items,
-    jingles: morning.jingles,
-    coverage: Coverage(morning, aired),
-  }
-}
-
 fn part_in(hour: Hour, reading: Reading) -> Ring? {
   claim if result is some(ring) { is_part_of(ring, reading) }
   claim every slot in hour.slots {
@@ -321,16 +215,6 @@ fn part_in(hour: Hour, reading: Reading) -> Ring? {
 
   on_air = reading.jingles.filter(jingle => jingle.start < hour.end() and jingle.end > hour.start())
   Ring { date: reading.date, items, jingles: on_air, coverage: reading.coverage }
-}
-
-fn Reading.fate(self, slot: Slot) -> Fate { fate_of(slot, @items, @coverage) }
-
-fn Reading.counts_for(self, hour: Hour) -> Bool {
-  @items.any(item => item.belongs_to(hour) or is_on_at_half_past(item.entry, hour))
-}
-
-fn is_on_at_half_past(entry: Entry, hour: Hour) -> Bool {
-  entry.start <= hour.start() + times.hour / 2 < entry.end()
 }
 
 pub fn Ring.fate(self, slot: Slot) -> Fate {

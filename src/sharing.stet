@@ -1,6 +1,6 @@
 // Shares out an airing that's really several segments, as when Traffic is dropped between two ad
 // breaks and their spots run together. It comes after all the matching.
-part of review
+part of reading
 
 // How much of the plan may have been dropped between two segments that ran together.
 const longest_drop = 5 * 60
