@@ -9,7 +9,7 @@
 // 4. ends.stet looks again at the first and the last airing that were matched.
 // 5. crossings.stet joins a "didn't air" and a "not in the plan" that are one segment.
 // 6. With `--playout`, sharing.stet splits an airing that's really several segments.
-// 7. review.stet cuts the `Reading` into a `Ring` for each hour that it counts for.
+// 7. hourly.stet cuts the `Reading` into a `Ring` for each hour that it counts for.
 //
 // Stages 3 and 5 both find moves within an hour, since each finds some that the other can't.
 // `match_moved` takes an airing's hour from the matched segments around it, so it can follow a show

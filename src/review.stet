@@ -1,5 +1,5 @@
 // Sets every morning beside the plan, an hour at a time. The report and the chart both show this.
-part proofs/review
+part hourly, proofs/review
 
 import time
 import ./airings
@@ -23,10 +23,6 @@ pub type Review {
 // A planned segment, with an entry for each morning that it aired.
 pub data History { slot: Slot, airings: List<Entry>, habit: Habit? }
 
-// One morning of one hour: the hour's own entries, and any others that were on air during it.
-// `jingles` are those that were on air during it too, but `coverage` is the whole morning's.
-pub data Ring { date: time.Date, items: List<Item>, jingles: List<Span>, coverage: Coverage }
-
 // The median lateness of a segment's start and of its end, if it ever aired.
 pub fn History.usual_lateness(self) -> (Int, Int)? {
   claim (result is none) == @airings.is_empty()
@@ -42,6 +38,22 @@ pub fn History.usual_lateness(self) -> (Int, Int)? {
   at_start = drift.median(@airings.map(entry => drift.late_start(@slot, entry)))
   at_end = drift.median(@airings.map(entry => drift.late_end(@slot, entry)))
   (at_start, at_end)
+}
+
+// One morning of one hour: the hour's own entries, and any others that were on air during it.
+// `jingles` are those that were on air during it too, but `coverage` is the whole morning's.
+pub data Ring { date: time.Date, items: List<Item>, jingles: List<Span>, coverage: Coverage }
+
+pub fn Ring.fate(self, slot: Slot) -> Fate {
+  claim (result is :aired) == (entry_in(slot, @items) is not none)
+  claim result is :aired or (result is :dropped) == @coverage.includes(slot)
+
+  fate_of(slot, @items, @coverage)
+}
+
+pub fn Ring.jingles_between_segments(self, hour: Hour) -> List<Span> {
+  if @jingles.is_empty() { return [] }
+  jingles.between_segments(hour, @jingles, @items.map(item => item.entry))
 }
 
 pub fn review_show(hours: [Hour], mornings: [Morning], tolerance: Seconds) -> List<Review> {
@@ -155,84 +167,4 @@ spec fn entries_matched_to(slot: Slot, readings: [Reading]) -> [Entry] {
 
 spec fn is_from(ring: Ring, morning: Morning) -> Bool {
   ring.date == morning.date and were_logged(ring.items, morning.entries)
-}
-
-// Each slot has a history, whose airings are what the rings show in it, and whose habit is theirs.
-spec fn has_own_histories(review: Review, tolerance: Seconds) -> Bool {
-  review.segments.map(segment => segment.slot) == review.hour.slots
-    and every segment in review.segments {
-      segment.airings == entries_in(segment.slot, review.rings)
-        and drift.is_habit_of(segment.habit, segment.slot, segment.airings, tolerance)
-    }
-}
-
-fn review_hour(hour: Hour, readings: [Reading], tolerance: Seconds) -> Review {
-  claim result.hour == hour and has_own_histories(result, tolerance)
-  claim every ring in result.rings {
-    any whole in readings { is_part_of(ring, whole) }
-  }
-
-  claim every whole in readings {
-    if whole.items.any(item => is_on_at_half_past(item.entry, hour)) {
-      result.rings.any(ring => ring.date == whole.date)
-    }
-  }
-
-  // No airing is lost by cutting the mornings into hours, however late it was.
-  claim every segment in result.segments {
-    segment.airings == entries_matched_to(segment.slot, readings)
-  }
-
-  rings = readings.filter_map(reading => part_in(hour, reading))
-  prove every slot in hour.slots {
-    entries_in(slot, rings) == entries_matched_to(slot, readings)
-  } by {
-    parts_keep_airings(hour, slot, readings)
-  }
-
-  Review { hour, segments: hour.slots.map(slot => history(slot, rings, tolerance)), rings }
-}
-
-spec fn is_part_of(ring: Ring, whole: Reading) -> Bool {
-  ring.date == whole.date
-    and ring.coverage == whole.coverage
-    and every item in ring.items { whole.items.has(item) }
-}
-
-fn part_in(hour: Hour, reading: Reading) -> Ring? {
-  claim if result is some(ring) { is_part_of(ring, reading) }
-  claim every slot in hour.slots {
-    entry_in(slot, reading.items)
-      == if result is some(ring) { entry_in(slot, ring.items) } else { none }
-  }
-
-  claim if reading.items.any(item => is_on_at_half_past(item.entry, hour)) { result is not none }
-
-  if not reading.counts_for(hour) { return none }
-  items = reading.items.filter(item => {
-    item.belongs_to(hour) or (item.entry.start < hour.end() and item.entry.end() > hour.start())
-  })
-
-  on_air = reading.jingles.filter(jingle => jingle.start < hour.end() and jingle.end > hour.start())
-  Ring { date: reading.date, items, jingles: on_air, coverage: reading.coverage }
-}
-
-pub fn Ring.fate(self, slot: Slot) -> Fate {
-  claim (result is :aired) == (entry_in(slot, @items) is not none)
-  claim result is :aired or (result is :dropped) == @coverage.includes(slot)
-
-  fate_of(slot, @items, @coverage)
-}
-
-pub fn Ring.jingles_between_segments(self, hour: Hour) -> List<Span> {
-  if @jingles.is_empty() { return [] }
-  jingles.between_segments(hour, @jingles, @items.map(item => item.entry))
-}
-
-fn history(slot: Slot, rings: [Ring], tolerance: Seconds) -> History {
-  claim result.slot == slot and result.airings == entries_in(slot, rings)
-  claim drift.is_habit_of(result.habit, slot, result.airings, tolerance)
-
-  airings = rings.filter_map(ring => airing_in(slot, ring.items))
-  History { slot, airings, habit: drift.habit(slot, airings, tolerance) }
 }
