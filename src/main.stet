@@ -36,6 +36,12 @@ Options is cli.Cli {
   round as "--round SECONDS"
 }
 
+fn Options.inputs(self) -> List<cli.File> {
+  var files = [@plan] + @logs
+  if @playout is some(file) { files.push(file) }
+  files
+}
+
 type Failure = impossible_hours(List<Text>) | bad_input(Text) | write_failed(Text)
 
 // Parses a file, and puts its name in any error.
@@ -95,28 +101,20 @@ fn warn_of_unused(mornings: [Morning], reviews: [Review]) {
   }
 }
 
-fn refuse_to_overwrite_input(options: Options) {
-  out = options.out else return
-  var inputs = [options.plan] + options.logs
-  if options.playout is some(file) { inputs.push(file) }
-  for input in inputs {
-    is_same = io.is_same_file(input.path(), out.path()) catch e {
-      fail Failure.bad_input("{e.unquoted()}")
-    }
-
-    if is_same {
-      fail Failure.bad_input("--out would overwrite {input.text()}")
-    }
-  }
+fn refuse_to_overwrite(out: Path?, inputs: [cli.File]) {
+  path = out else return
+  protected = protected_name(path, inputs) catch e { fail Failure.bad_input("{e.unquoted()}") }
+  if protected is some(name) { fail Failure.bad_input("--out would overwrite {name}") }
 }
 
-// With the chart's name forgotten, `-o` takes the first log, which then isn't among the inputs.
-fn refuse_to_overwrite_csv(out: Path?) {
-  path = out else return
-  replaced = names_replaced(path) catch e { fail Failure.bad_input("{e.unquoted()}") }
-  if replaced.first_where(name => name.lower_ascii().ends_with(".csv")) is some(name) {
-    fail Failure.bad_input("--out would overwrite {name}")
+// Names the file at `out` if a save mustn't replace it: an input, or any CSV file. With the chart's
+// name forgotten, `-o` takes the first log, which then isn't among the inputs.
+fn protected_name(out: Path, inputs: [cli.File]) -> Text? {
+  for input in inputs {
+    if io.is_same_file(input.path(), out) { return input.text() }
   }
+
+  names_replaced(out).first_where(name => name.lower_ascii().ends_with(".csv"))
 }
 
 // The names of the file that a save would replace, if there is one. A save follows links.
@@ -133,12 +131,11 @@ fn run(options: Options) {
   // If any hour is impossible, nothing is written.
   claim before io.save_or_print(_, _) { fit_hours returned _ }
 
-  // No file is written unless it passed the check for CSV files.
-  claim before io.save_or_print(out, _) { refuse_to_overwrite_csv(out) returned _ }
+  // No file is written unless it passed the check for inputs and CSV files.
+  claim before io.save_or_print(out, _) { refuse_to_overwrite(out, _) returned _ }
   claim never uses files except [files.read, io.save_or_print]
 
-  refuse_to_overwrite_input(options)
-  refuse_to_overwrite_csv(options.out?.path())
+  refuse_to_overwrite(options.out?.path(), options.inputs())
   hours = fit_hours(load(options.plan, text => plan.parse(text)), options.round)
   mornings = load_mornings(options, hours)
   reviews = review.review_show(hours, mornings, options.tolerance)
