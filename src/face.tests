@@ -1,7 +1,7 @@
 import ./fit { Timing }
+import ./names { Name }
 import ./plan { Draft, HourNumber, Segment }
 import ./protractor { Spot, Wedge }
-import ./sheet { Name }
 import ./times { PastTheHour }
 
 // A segment that begins at this second, if it's fixed, and otherwise wherever it's fitted.

@@ -1,7 +1,10 @@
 // Reads the logs of what aired.
 import time
-import ./sheet { Name, Row }
+import ./names { Name, is_blank_name, segment_name }
+import ./sheet { Row }
 import ./times { Length, Span, TimeOfDay }
+
+const columns: [Str] = ["date", "start", "length", "segment"]
 
 // Of the rows in one airing, the last may start just before midnight and last for a day.
 pub type AiredLength = Int where 1 <= it < 2 * times.day
@@ -39,7 +42,7 @@ pub type Logbook { by_date: Map<time.Date, Logged>, seen: Set<(time.Date, Int, T
 pub fn Logbook.new() -> Logbook { Logbook { by_date: Map(), seen: Set() } }
 
 pub fn Logbook.add(edit self, text: Str) {
-  for row in sheet.read_rows(text, ["date", "start", "length", "segment"]) { @add_row(row) }
+  for row in sheet.read_rows(text, columns, is_blank_name) { @add_row(row) }
 }
 
 fn Logbook.add_row(edit self, row: Row) {
@@ -53,7 +56,7 @@ fn Logbook.add_row(edit self, row: Row) {
     else fail row.expected("start", "a time of day such as 06:05:00")
   seconds = times.parse_seconds(row.get("length"))
     else fail row.expected("length", "minutes and seconds such as 4:30")
-  name = row.segment_name()
+  name = segment_name(row)
   edit rows = @by_date.get_or_insert(date, Logged {})
   length = Length.of(seconds) else {
     rows.skips.push(Skip { name, start })

@@ -1,7 +1,10 @@
 // Reads the segments that the team wants in each hour.
 import ./fit { Timing }
-import ./sheet { BadLine, Name, Row }
+import ./names { Name, is_blank_name, segment_name }
+import ./sheet { BadLine, Row }
 import ./times { Length, PastTheHour }
+
+const columns: [Str] = ["hour", "segment", "kind", "start", "length", "min", "max"]
 
 pub type HourNumber = Int where 0 <= it <= 23
 
@@ -19,7 +22,7 @@ pub fn parse(text: Str) -> List<Draft> {
   }
 
   var hours = Map<HourNumber, List<Segment>>()
-  for row in sheet.read_rows(text, ["hour", "segment", "kind", "start", "length", "min", "max"]) {
+  for row in sheet.read_rows(text, columns, is_blank_name) {
     number = parse_hour(row.get("hour")) else fail row.expected("hour", "from 0 to 23")
     hours.get_or_insert(number, []).push(parse_segment(row))
   }
@@ -36,7 +39,7 @@ fn parse_hour(text: Str) -> HourNumber? {
 }
 
 fn parse_segment(row: Row) -> Segment {
-  name = row.segment_name()
+  name = segment_name(row)
   kind = Kind.from_name(row.get("kind").lower_ascii())
     else fail row.expected("kind", "news, music, traffic, calls, ads or other")
   Segment { name, kind, timing: parse_timing(row) }

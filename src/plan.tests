@@ -65,5 +65,11 @@ test "a mistake is named with its line" {
   expect complaint("{header}6,Ident,other,,0:10,,\n{row}\n").starts_with("3: {message}")
 }
 
+test "a row with just an invisible character is blank only if that's under a heading for names" {
+  (heading, message) =
+    each(("logged", "accepted"), ("notes", "3: hour should be from 0 to 23, but is blank"))
+  expect complaint("{heading},{header},6,Ident,other,,0:10,,\n\u{200b},,,,,,,\n") == message
+}
+
 expect complaint(header) == "1: the plan has no segments"
 expect complaint("hour,segment,kind,start,length,minimum,max\n") == "1: there's no column named min"

@@ -2,9 +2,12 @@
 import glob
 import ./airings
 import ./logs { Entry, Morning, PlayoutRow, Skip }
+import ./names { Name, is_blank_name, segment_name }
 import ./schedule { Hour }
-import ./sheet { Name, Row }
+import ./sheet { Row }
 import ./times { Span }
+
+const columns: [Str] = ["logged", "segment"]
 
 // `pattern` is for a name's key. `segment` is none for a jingle.
 type Rule { pattern: Text, segment: Name? }
@@ -15,7 +18,7 @@ pub type Playout { rules: List<Rule> }
 pub fn parse(text: Str, hours: [Hour]) -> Playout {
   planned = Set.of(hours.flat_map(hour => hour.slots.map(slot => slot.segment.name.key)))
   var rules = List<Rule>()
-  for row in sheet.read_rows(text, ["logged", "segment"]) { rules.push(parse_rule(row, planned)) }
+  for row in sheet.read_rows(text, columns, is_blank_name) { rules.push(parse_rule(row, planned)) }
   Playout { rules }
 }
 
@@ -26,7 +29,7 @@ fn parse_rule(row: Row, planned: Set<Text>) -> Rule {
   // Only a star is special here, and a title may well have a question mark.
   pattern = Name(logged).key.replace("\\", "\\\\").replace("?", "\\?")
   if row.get("segment").is_empty() { return Rule { pattern, segment: none } }
-  segment = row.segment_name()
+  segment = segment_name(row)
   if not planned.has(segment.key) { fail row.expected("segment", "in the plan, or blank") }
   Rule { pattern, segment }
 }

@@ -2,9 +2,9 @@
 import time
 import ./fit { Timing }
 import ./logs { Entry, Morning, PlayoutRow }
+import ./names { Name }
 import ./plan { Draft, HourNumber, Segment }
 import ./schedule { Hour, Slot }
-import ./sheet { Name }
 import ./times { Length, TimeOfDay }
 
 pub const six = 6 * 3600

@@ -1,7 +1,7 @@
 // The fitted plan. Everything that's printed or drawn as planned comes from an `Hour`.
 import ./fit { Impossible, Step }
+import ./names { Name }
 import ./plan { Draft, HourNumber, Segment }
-import ./sheet { Name }
 import ./times { Length, TimeOfDay }
 
 // A segment and its place. `start` counts seconds from midnight, as the times in a log do.

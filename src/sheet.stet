@@ -2,9 +2,6 @@
 import csv
 import unicode
 
-// The columns that hold names, in which invisible characters don't count.
-const name_columns: [Str] = ["segment", "logged"]
-
 pub data BadLine { line: Int, message: Text }
 
 pub type Row { pub readonly line: Int, cells: Map<Text, Text> }
@@ -21,7 +18,8 @@ pub fn Row.expected(self, column: Str, what: Str) -> BadLine {
 }
 
 // Returns the rows that aren't blank. Columns are found by name, in any order and any case.
-pub fn read_rows(text: Str, required: [Str]) -> List<Row> {
+// A cell is blank if it has only spaces, or if `is_also_blank` says so of its heading and its text.
+pub fn read_rows(text: Str, required: [Str], is_also_blank: fn(Str, Str) -> Bool) -> List<Row> {
   var rows = List<Row>()
   {
     var reader = csv.named_reader(text, ',')
@@ -36,7 +34,7 @@ pub fn read_rows(text: Str, required: [Str]) -> List<Row> {
       var cells = Map<Text, Text>()
       for at, cell in reader.row {
         column = reader.names[at]
-        cells[column] = if looks_blank(cell) and name_columns.has(column) { "" } else { tidy(cell) }
+        cells[column] = if is_also_blank(column, cell) { "" } else { tidy(cell) }
       }
 
       if cells.any((_, cell) => not cell.is_empty()) { rows.push(Row { line: reader.line, cells }) }
@@ -48,34 +46,5 @@ pub fn read_rows(text: Str, required: [Str]) -> List<Row> {
   rows
 }
 
-fn tidy(text: Str) -> Text { unicode.words(text).join(" ") }
-
-// Soft hyphens, zero-width characters and direction marks, which come along with pasted text.
-fn is_invisible(c: Char) -> Bool {
-  c is '\u{ad}' | '\u{200b}'..='\u{200f}' | '\u{2060}' | '\u{feff}'
-}
-
-fn looks_blank(text: Str) -> Bool { text.chars.all(c => c.is_space() or is_invisible(c)) }
-
-// The name of a segment. Two names are the same if their keys are.
-pub type Name { pub readonly text: Text, pub readonly key: Text }
-
-pub fn Name.new(text: Str) -> Name {
-  // Invisible characters go first, since one may part two spaces, or a letter from its accent.
-  var visible = ""
-  for c in text.chars {
-    if not is_invisible(c) { visible.push_char(c) }
-  }
-
-  Name { text, key: unicode.name_key(tidy(visible)) }
-}
-
-pub fn Row.segment_name(self) -> Name {
-  text = @get("segment")
-  if text.is_empty() { fail @expected("segment", "a name") }
-  if text.char_list().any(c => unicode.category(c) is :control) {
-    fail @error("the segment's name has a control character in it")
-  }
-
-  Name(text)
-}
+// Leaves one space between words, and none around them.
+pub fn tidy(text: Str) -> Text { unicode.words(text).join(" ") }
