@@ -38,6 +38,28 @@ fn with_tool(scene: fn()) {
   )
 }
 
+// What the plan, the log and the `--playout` file hold, and the rest of the command line.
+data Given { planned: Text, log: Text? = none, names: Text? = none, options: Text = "" }
+
+// Runs the command with `--text`, and compares all that it prints.
+fn check_report(given: Given, expected: CommandResult) {
+  with_tool(() => {
+    var arguments = "plan.csv"
+    write_file("plan.csv", given.planned)
+    if given.log is some(log) {
+      write_file("log.csv", log)
+      arguments.add(" log.csv")
+    }
+
+    if given.names is some(names) {
+      write_file("names.csv", names)
+      arguments.add(" --playout names.csv")
+    }
+
+    expect run_command("{arguments} --text {given.options}") == expected
+  })
+}
+
 test "the fitted plan is printed" with scenarios {
   stdout = """
     The 06:00 hour, no mornings logged
@@ -228,14 +250,6 @@ const one_hour = """
   6,Ads,ads,58:00,2:00,,
   """
 
-fn check_report(planned: Str, log: Str, stdout: Str) {
-  with_tool(() => {
-    write_file("plan.csv", planned)
-    write_file("log.csv", log)
-    expect run_command("plan.csv log.csv --text") == CommandResult { stdout }
-  })
-}
-
 test "a filler that starts early and ends on time isn't called out" with scenarios {
   log = """
     date,start,length,segment
@@ -260,7 +274,7 @@ test "a filler that starts early and ends on time isn't called out" with scenari
     06:58:00  fixed  Ads        2:00      2         0:00
 
     """
-  check_report(one_hour, log, stdout)
+  check_report(Given { planned: one_hour, log }, CommandResult { stdout })
 }
 
 test "an early segment is blamed only for the time past its planned end" with scenarios {
@@ -292,7 +306,7 @@ test "an early segment is blamed only for the time past its planned end" with sc
     06:58:00  fixed  Ads        2:00      3        +0:36
 
     """
-  check_report(one_hour, log, stdout)
+  check_report(Given { planned: one_hour, log }, CommandResult { stdout })
 }
 
 test "what's planned after a log stops, or before it begins, is not logged" with scenarios {
@@ -324,7 +338,7 @@ test "what's planned after a log stops, or before it begins, is not logged" with
     2027-01-06  not logged: Music, planned for 06:05:00
 
     """
-  check_report(one_hour, log, stdout)
+  check_report(Given { planned: one_hour, log }, CommandResult { stdout })
 }
 
 test "a segment that was skipped didn't air, though the log stops before it" with scenarios {
@@ -352,7 +366,7 @@ test "a segment that was skipped didn't air, though the log stops before it" wit
     2027-01-05  not logged: Ads, planned for 06:58:00
 
     """
-  check_report(one_hour, log, stdout)
+  check_report(Given { planned: one_hour, log }, CommandResult { stdout })
 }
 
 test "a segment didn't air if a late log has one that was planned before it" with scenarios {
@@ -379,7 +393,7 @@ test "a segment didn't air if a late log has one that was planned before it" wit
     2027-01-05  not logged: Ads, planned for 06:05:00
 
     """
-  check_report(planned, log, stdout)
+  check_report(Given { planned, log }, CommandResult { stdout })
 }
 
 const two_hours = """
@@ -425,7 +439,7 @@ test "a break that's held for the news counts for its planned hour" with scenari
     07:13:00         Highlife     47:00      2        +2:20
 
     """
-  check_report(two_hours, log, stdout)
+  check_report(Given { planned: two_hours, log }, CommandResult { stdout })
 }
 
 test "a held break isn't looked for past 15:00, or among two of its name" with scenarios {
@@ -478,7 +492,7 @@ test "a held break isn't looked for past 15:00, or among two of its name" with s
     2027-01-06  not in the plan: Ads, 1:00 from 07:12:00
 
     """
-  check_report(two_hours, log, stdout)
+  check_report(Given { planned: two_hours, log }, CommandResult { stdout })
 }
 
 test "a segment may move to the hour before, but not from an hour that doesn't count"
@@ -515,7 +529,7 @@ test "a segment may move to the hour before, but not from an hour that doesn't c
     2027-01-05  not in the plan: Ads, 2:00 from 07:05:00
 
     """
-  check_report(two_hours, log, stdout)
+  check_report(Given { planned: two_hours, log }, CommandResult { stdout })
 }
 
 const busy_hour = """
@@ -532,20 +546,11 @@ const busy_hour = """
   6,Sports,other,,6:00,,
   """
 
-fn check_playout(planned: Str, names: Str, log: Str, expected: CommandResult, options: Str = "") {
-  with_tool(() => {
-    write_file("plan.csv", planned)
-    write_file("names.csv", names)
-    write_file("log.csv", log)
-    expect run_command("plan.csv log.csv --playout names.csv --text {options}") == expected
-  })
-}
-
 test "a playout file may only name the plan's segments" with scenarios {
-  check_playout(
-    busy_hour,
-    "logged,segment\nMUS *,music\nCOM *,Adverts\n",
-    "date,start,length,segment\n2027-01-04,06:00:00,5:00,News\n",
+  names = "logged,segment\nMUS *,music\nCOM *,Adverts\n"
+  log = "date,start,length,segment\n2027-01-04,06:00:00,5:00,News\n"
+  check_report(
+    Given { planned: busy_hour, log, names },
     refused("names.csv, line 3: segment should be in the plan, or blank, but is 'Adverts'"),
   )
 }
@@ -626,7 +631,7 @@ test "a row takes the name of the first line that matches it, and joins within 1
     2027-01-05  not in the plan: Musa (live), 0:20 from 06:15:40
 
     """
-  check_playout(planned, names, log, CommandResult { stdout })
+  check_report(Given { planned, log, names }, CommandResult { stdout })
 }
 
 test "rows are joined though the playout file has just its heading" with scenarios {
@@ -658,7 +663,7 @@ test "rows are joined though the playout file has just its heading" with scenari
     06:30:00    Music     30:00      2        +2:00
 
     """
-  check_playout(planned, names, log, CommandResult { stdout })
+  check_report(Given { planned, log, names }, CommandResult { stdout })
 }
 
 test "an airing is one arc, whose hover text lists its rows" with scenarios {
@@ -749,7 +754,7 @@ test "songs, spots and callers add up to their segments, and jingles to a total"
     2027-01-05  jingles between segments: 0:10
 
     """
-  check_playout(busy_hour, names, log, CommandResult { stdout })
+  check_report(Given { planned: busy_hour, log, names }, CommandResult { stdout })
 }
 
 test "jingles count once, in each hour that the morning counts for" with scenarios {
@@ -796,7 +801,7 @@ test "jingles count once, in each hour that the morning counts for" with scenari
 
     """
   stderr = "showclock: 2027-01-06 is left out, since only jingles aired\n"
-  check_playout(planned, names, log, CommandResult { stdout, stderr })
+  check_report(Given { planned, log, names }, CommandResult { stdout, stderr })
 }
 
 test "two ad breaks that ran together both aired" with scenarios {
@@ -846,7 +851,7 @@ test "two ad breaks that ran together both aired" with scenarios {
     2027-01-05  not logged: Sports, planned for 06:54:00
 
     """
-  check_playout(busy_hour, names, log, CommandResult { stdout })
+  check_report(Given { planned: busy_hour, log, names }, CommandResult { stdout })
 }
 
 test "rows are shared across 5:00 of the plan and the top of an hour, but not across 5:01"
@@ -896,7 +901,7 @@ test "rows are shared across 5:00 of the plan and the top of an hour, but not ac
     2027-01-04  didn't air: News, planned for 07:00:00
 
     """
-  check_playout(planned, names, log, CommandResult { stdout })
+  check_report(Given { planned, log, names }, CommandResult { stdout })
 }
 
 test "nothing is shared within the tolerance, with what's not logged, or out of one row"
@@ -947,7 +952,7 @@ test "nothing is shared within the tolerance, with what's not logged, or out of 
     2027-01-07  didn't air: Music, planned for 06:47:00
 
     """
-  check_playout(planned, names, log, CommandResult { stdout }, "--tolerance 30")
+  check_report(Given { planned, log, names, options: "--tolerance 30" }, CommandResult { stdout })
 }
 
 const lagos_hour = """
@@ -968,13 +973,6 @@ const lagos_hour = """
   6,Music,music,,7:00,3:00,
   6,Ads,ads,58:00,2:00,,
   """
-
-fn check_rounded(planned: Str, step: Int, stdout: Str) {
-  with_tool(() => {
-    write_file("plan.csv", planned)
-    expect run_command("plan.csv --round {step} --text") == CommandResult { stdout }
-  })
-}
 
 test "the example plan is rounded to half minutes" with scenarios {
   second_hour = """
@@ -1030,7 +1028,8 @@ test "the example plan is rounded to half minutes" with scenarios {
     07:57:00  fixed  Ads                3:00
 
     """
-  check_rounded("{lagos_hour}\n{second_hour}", 30, stdout)
+  planned = "{lagos_hour}\n{second_hour}"
+  check_report(Given { planned, options: "--round 30" }, CommandResult { stdout })
 }
 
 test "or to quarter minutes" with scenarios {
@@ -1054,7 +1053,7 @@ test "or to quarter minutes" with scenarios {
     06:58:00  fixed  Ads                   2:00
 
     """
-  check_rounded(lagos_hour, 15, stdout)
+  check_report(Given { planned: lagos_hour, options: "--round 15" }, CommandResult { stdout })
 }
 
 test "a flexible length is rounded though its start is fixed, and an exact one isn't"
@@ -1079,7 +1078,7 @@ test "a flexible length is rounded though its start is fixed, and an exact one i
     06:10:00  fixed  Calls       50:00
 
     """
-  check_rounded(planned, 30, stdout)
+  check_report(Given { planned, options: "--round 30" }, CommandResult { stdout })
 }
 
 const lagos_opening = """
@@ -1123,11 +1122,8 @@ test "the mornings are judged against the rounded plan" with scenarios {
     2027-01-06  not in the plan: Flood Warning, 5:50 from 06:07:10
 
     """
-  with_tool(() => {
-    write_file("plan.csv", lagos_opening)
-    write_file("log.csv", lagos_log)
-    expect run_command("plan.csv log.csv --round 30 --text") == CommandResult { stdout }
-  })
+  given = Given { planned: lagos_opening, log: lagos_log, options: "--round 30" }
+  check_report(given, CommandResult { stdout })
 }
 
 test "rounding to a second changes nothing" with scenarios {
@@ -1193,7 +1189,7 @@ test "rows are shared by the rounded lengths" with scenarios {
     2027-01-04  didn't air: Link, planned for 06:10:00
 
     """
-  check_playout(planned, names, log, CommandResult { stdout }, "--round 60")
+  check_report(Given { planned, log, names, options: "--round 60" }, CommandResult { stdout })
 }
 
 test "--round takes only a whole number from 1 to 300" with scenarios {
@@ -1242,7 +1238,7 @@ test "the news aired, and keeps its callout, when a break is held for it" with s
     07:05:00         Music     55:00      3        +3:00
 
     """
-  check_report(planned, log, stdout)
+  check_report(Given { planned, log }, CommandResult { stdout })
 }
 
 test "a log that ends on an overrun keeps it, and says nothing of the rest" with scenarios {
@@ -1299,7 +1295,7 @@ test "a log that ends on an overrun keeps it, and says nothing of the rest" with
     2027-01-05  not logged: Ads, planned for 06:58:00
 
     """
-  check_report(lagos_hour, log, stdout)
+  check_report(Given { planned: lagos_hour, log }, CommandResult { stdout })
 }
 
 test "a log that begins on an overrun keeps it, and says nothing of what came before"
@@ -1357,7 +1353,7 @@ test "a log that begins on an overrun keeps it, and says nothing of what came be
     2027-01-05  not logged: Paper Review, planned for 06:17:00
 
     """
-  check_report(lagos_hour, log, stdout)
+  check_report(Given { planned: lagos_hour, log }, CommandResult { stdout })
 }
 
 test "a first airing within 5 seconds of its segment's length is that one, however late"
@@ -1389,7 +1385,7 @@ test "a first airing within 5 seconds of its segment's length is that one, howev
     2027-01-05  didn't air: Music, planned for 06:12:00
 
     """
-  check_report(planned, log, stdout)
+  check_report(Given { planned, log }, CommandResult { stdout })
 }
 
 test "a late start isn't an overrun, though the opening songs run together" with scenarios {
@@ -1428,7 +1424,7 @@ test "a late start isn't an overrun, though the opening songs run together" with
     2027-01-06  didn't air: Link, planned for 06:03:00
 
     """
-  check_playout(planned, names, log, CommandResult { stdout })
+  check_report(Given { planned, log, names }, CommandResult { stdout })
 }
 
 test "an invisible character in a name or a pattern drops no segment" with scenarios {
@@ -1462,7 +1458,7 @@ test "an invisible character in a name or a pattern drops no segment" with scena
     06:11:00         Music     49:00      2        +1:00
 
     """
-  check_playout(planned, names, log, CommandResult { stdout })
+  check_report(Given { planned, log, names }, CommandResult { stdout })
 }
 
 const invisibles = "\u{ad}\u{200b}\u{200c}\u{200d}\u{200e}\u{200f}\u{2060}\u{feff}"
@@ -1533,10 +1529,7 @@ test "an hour that's a second too short is impossible, though another hour fits"
     """
   stderr = "showclock: the 07:00 hour is impossible: "
     + "07:00:00 to 07:30:00 is 0:01 too short for News, Music, at their shortest\n"
-  with_tool(() => {
-    write_file("plan.csv", planned)
-    expect run_command("plan.csv --text") == CommandResult { exit_code: 1, stderr }
-  })
+  check_report(Given { planned }, CommandResult { exit_code: 1, stderr })
 }
 
 test "what a max holds back goes to the other segments, and an odd second to the earlier"
@@ -1557,10 +1550,7 @@ test "what a max holds back goes to the other segments, and an odd second to the
     06:37:30         Calls     22:30
 
     """
-  with_tool(() => {
-    write_file("plan.csv", planned)
-    expect run_command("plan.csv --text") == CommandResult { stdout }
-  })
+  check_report(Given { planned }, CommandResult { stdout })
 }
 
 test "one length keeps the odd seconds if the nearest multiples don't fit" with scenarios {
@@ -1578,7 +1568,7 @@ test "one length keeps the odd seconds if the nearest multiples don't fit" with 
     06:10:30  fixed  Calls     49:30
 
     """
-  check_rounded(planned, 60, stdout)
+  check_report(Given { planned, options: "--round 60" }, CommandResult { stdout })
 }
 
 const three_segments = """
@@ -1613,7 +1603,7 @@ test "an overrun on half of the mornings isn't a habit, and the figures are medi
     06:30:00         Music     30:00      4        +1:00
 
     """
-  check_report(three_segments, log, stdout)
+  check_report(Given { planned: three_segments, log }, CommandResult { stdout })
 }
 
 test "a morning's rows may be in several files, in any order and any case" with scenarios {
@@ -1691,7 +1681,7 @@ test "a late start frees a namesake for any airing, and not just the first" with
     2027-01-04  not in the plan: Apology, 0:30 from 06:03:00
 
     """
-  check_playout(planned, names, log, CommandResult { stdout })
+  check_report(Given { planned, log, names }, CommandResult { stdout })
 }
 
 test "a chart that can't be saved is named, and isn't printed" with scenarios {
