@@ -6,6 +6,12 @@ import server/scenarios {
 import ./protractor
 
 const plan_header = "hour,segment,kind,start,length,min,max\n"
+const log_header = "date,start,length,segment\n"
+
+// Repeats a morning's rows for each of these days of January 2027, with its date in front.
+fn on_days(days: [Int], rows: Str) -> Text {
+  days.flat_map(day => rows.lines().map(row => "2027-01-{day.zero_pad(2)},{row}\n")).join("")
+}
 
 const small_plan = """
   hour,segment,kind,start,length,min,max
@@ -251,19 +257,14 @@ const one_hour = """
   """
 
 test "a filler that starts early and ends on time isn't called out" with scenarios {
-  log = """
-    date,start,length,segment
-    2027-01-04,06:00:00,4:00,News
-    2027-01-04,06:04:00,26:00,Music
-    2027-01-04,06:30:00,2:00,Traffic
-    2027-01-04,06:32:00,26:00,Calls
-    2027-01-04,06:58:00,2:00,Ads
-    2027-01-05,06:00:00,4:00,News
-    2027-01-05,06:04:00,26:00,Music
-    2027-01-05,06:30:00,2:00,Traffic
-    2027-01-05,06:32:00,26:00,Calls
-    2027-01-05,06:58:00,2:00,Ads
+  rows = """
+    06:00:00,4:00,News
+    06:04:00,26:00,Music
+    06:30:00,2:00,Traffic
+    06:32:00,26:00,Calls
+    06:58:00,2:00,Ads
     """
+  log = log_header + on_days([4, 5], rows)
   stdout = """
     The 06:00 hour, 2 mornings
     start            segment  length  aired  usual start  habitual overrun
@@ -641,21 +642,15 @@ test "rows are joined though the playout file has just its heading" with scenari
     6,Music,music,,30:00,,
     """
   names = "logged,segment\n"
-  log = """
-    date,start,length,segment
-    2027-01-04,06:00:00,10:00,Calls
-    2027-01-04,06:10:30,12:00,Calls
-    2027-01-04,06:12:00,1:00,Calls
-    2027-01-04,06:23:00,9:00,Calls
-    2027-01-04,06:32:00,14:00,Music
-    2027-01-04,06:46:00,16:00,Music
-    2027-01-05,06:00:00,10:00,Calls
-    2027-01-05,06:10:30,12:00,Calls
-    2027-01-05,06:12:00,1:00,Calls
-    2027-01-05,06:23:00,9:00,Calls
-    2027-01-05,06:32:00,14:00,Music
-    2027-01-05,06:46:00,16:00,Music
+  rows = """
+    06:00:00,10:00,Calls
+    06:10:30,12:00,Calls
+    06:12:00,1:00,Calls
+    06:23:00,9:00,Calls
+    06:32:00,14:00,Music
+    06:46:00,16:00,Music
     """
+  log = log_header + on_days([4, 5], rows)
   stdout = """
     The 06:00 hour, 2 mornings
     start       segment  length  aired  usual start  habitual overrun
@@ -692,51 +687,30 @@ test "an airing is one arc, whose hover text lists its rows" with scenarios {
 
 test "songs, spots and callers add up to their segments, and jingles to a total" with scenarios {
   names = "logged,segment\nMUS *,Music\nCOM *,Ads\nCaller*,Calls\nJIN *,\n"
-  log = """
-    date,start,length,segment
-    2027-01-04,06:00:00,5:00,News
-    2027-01-04,06:05:00,3:30,MUS Essence
-    2027-01-04,06:08:27,3:03,MUS Calm Down
-    2027-01-04,06:11:30,0:05,JIN Sweeper
-    2027-01-04,06:12:00,3:00,MUS Joromi
-    2027-01-04,06:15:00,1:00,COM Noodles
-    2027-01-04,06:16:00,0:30,COM Bank
-    2027-01-04,06:16:30,0:30,COM Malt
-    2027-01-04,06:17:00,0:30,COM Cement
-    2027-01-04,06:17:30,2:00,Traffic
-    2027-01-04,06:19:30,1:00,COM Data
-    2027-01-04,06:20:30,1:00,COM Soap
-    2027-01-04,06:21:30,0:10,JIN Phones
-    2027-01-04,06:21:40,7:00,Caller 1
-    2027-01-04,06:29:00,7:40,Caller 2
-    2027-01-04,06:36:40,5:00,MUS Water No Get Enemy
-    2027-01-04,06:41:40,4:20,MUS Sweet Mother
-    2027-01-04,06:46:00,1:00,Link
-    2027-01-04,06:47:00,3:30,MUS Ye
-    2027-01-04,06:50:30,3:30,MUS Fall
-    2027-01-04,06:54:00,6:00,Sports
-    2027-01-05,06:00:00,5:00,News
-    2027-01-05,06:05:00,3:30,MUS Essence
-    2027-01-05,06:08:27,3:03,MUS Calm Down
-    2027-01-05,06:11:30,0:05,JIN Sweeper
-    2027-01-05,06:12:00,3:00,MUS Joromi
-    2027-01-05,06:15:00,1:00,COM Noodles
-    2027-01-05,06:16:00,0:30,COM Bank
-    2027-01-05,06:16:30,0:30,COM Malt
-    2027-01-05,06:17:00,0:30,COM Cement
-    2027-01-05,06:17:30,2:00,Traffic
-    2027-01-05,06:19:30,1:00,COM Data
-    2027-01-05,06:20:30,1:00,COM Soap
-    2027-01-05,06:21:30,0:10,JIN Phones
-    2027-01-05,06:21:40,7:00,Caller 1
-    2027-01-05,06:29:00,7:40,Caller 2
-    2027-01-05,06:36:40,5:00,MUS Water No Get Enemy
-    2027-01-05,06:41:40,4:20,MUS Sweet Mother
-    2027-01-05,06:46:00,1:00,Link
-    2027-01-05,06:47:00,3:30,MUS Ye
-    2027-01-05,06:50:30,3:30,MUS Fall
-    2027-01-05,06:54:00,6:00,Sports
+  rows = """
+    06:00:00,5:00,News
+    06:05:00,3:30,MUS Essence
+    06:08:27,3:03,MUS Calm Down
+    06:11:30,0:05,JIN Sweeper
+    06:12:00,3:00,MUS Joromi
+    06:15:00,1:00,COM Noodles
+    06:16:00,0:30,COM Bank
+    06:16:30,0:30,COM Malt
+    06:17:00,0:30,COM Cement
+    06:17:30,2:00,Traffic
+    06:19:30,1:00,COM Data
+    06:20:30,1:00,COM Soap
+    06:21:30,0:10,JIN Phones
+    06:21:40,7:00,Caller 1
+    06:29:00,7:40,Caller 2
+    06:36:40,5:00,MUS Water No Get Enemy
+    06:41:40,4:20,MUS Sweet Mother
+    06:46:00,1:00,Link
+    06:47:00,3:30,MUS Ye
+    06:50:30,3:30,MUS Fall
+    06:54:00,6:00,Sports
     """
+  log = log_header + on_days([4, 5], rows)
   stdout = """
     The 06:00 hour, 2 mornings
     start            segment  length  aired  usual start  habitual overrun
@@ -1090,24 +1064,23 @@ const lagos_opening = """
   6,Calls,calls,15:00,45:00,,
   """
 
-const lagos_log = """
-  date,start,length,segment
-  2027-01-04,06:00:00,5:00,World News
-  2027-01-04,06:05:00,2:10,Good Morning Lagos
-  2027-01-04,06:07:10,6:22,Music
-  2027-01-04,06:13:32,2:00,Ads
-  2027-01-04,06:15:32,44:28,Calls
-  2027-01-05,06:00:00,5:00,World News
-  2027-01-05,06:05:00,2:10,Good Morning Lagos
-  2027-01-05,06:07:10,6:22,Music
-  2027-01-05,06:13:32,2:00,Ads
-  2027-01-05,06:15:32,44:28,Calls
-  2027-01-06,06:00:00,5:00,World News
-  2027-01-06,06:05:00,2:10,Good Morning Lagos
-  2027-01-06,06:07:10,5:50,Flood Warning
-  2027-01-06,06:13:00,2:00,Ads
-  2027-01-06,06:15:00,45:00,Calls
+const lagos_morning = """
+  06:00:00,5:00,World News
+  06:05:00,2:10,Good Morning Lagos
+  06:07:10,6:22,Music
+  06:13:32,2:00,Ads
+  06:15:32,44:28,Calls
   """
+
+const flood_morning = """
+  06:00:00,5:00,World News
+  06:05:00,2:10,Good Morning Lagos
+  06:07:10,5:50,Flood Warning
+  06:13:00,2:00,Ads
+  06:15:00,45:00,Calls
+  """
+
+const lagos_log = log_header + on_days([4, 5], lagos_morning) + on_days([6], flood_morning)
 
 test "the mornings are judged against the rounded plan" with scenarios {
   stdout = """
@@ -1211,21 +1184,19 @@ test "the news aired, and keeps its callout, when a break is held for it" with s
     7,News,news,0:00,5:00,,
     7,Music,music,,55:00,,
     """
-  log = """
-    date,start,length,segment
-    2027-01-04,06:00:00,60:00,Calls
-    2027-01-04,07:00:00,6:00,News
-    2027-01-04,07:06:00,2:00,Ads
-    2027-01-04,07:08:00,52:00,Music
-    2027-01-05,06:00:00,60:00,Calls
-    2027-01-05,07:00:00,6:00,News
-    2027-01-05,07:06:00,2:00,Ads
-    2027-01-05,07:08:00,52:00,Music
-    2027-01-06,06:00:00,60:00,Calls
-    2027-01-06,07:00:00,5:01,News
-    2027-01-06,07:05:01,2:00,Ads
-    2027-01-06,07:07:01,52:59,Music
+  long_news = """
+    06:00:00,60:00,Calls
+    07:00:00,6:00,News
+    07:06:00,2:00,Ads
+    07:08:00,52:00,Music
     """
+  news_a_second_over = """
+    06:00:00,60:00,Calls
+    07:00:00,5:01,News
+    07:05:01,2:00,Ads
+    07:07:01,52:59,Music
+    """
+  log = log_header + on_days([4, 5], long_news) + on_days([6], news_a_second_over)
   stdout = """
     The 06:00 hour, 3 mornings
     start       segment  length  aired  usual start  habitual overrun
@@ -1242,23 +1213,16 @@ test "the news aired, and keeps its callout, when a break is held for it" with s
 }
 
 test "a log that ends on an overrun keeps it, and says nothing of the rest" with scenarios {
-  log = """
-    date,start,length,segment
-    2027-01-04,06:00:00,5:00,World News
-    2027-01-04,06:05:00,1:47,Good Morning Lagos
-    2027-01-04,06:06:47,6:13,Music
-    2027-01-04,06:13:00,2:00,Ads
-    2027-01-04,06:15:00,2:00,Traffic
-    2027-01-04,06:17:00,5:44,Paper Review
-    2027-01-04,06:22:44,6:00,Music
-    2027-01-05,06:00:00,5:00,World News
-    2027-01-05,06:05:00,1:47,Good Morning Lagos
-    2027-01-05,06:06:47,6:13,Music
-    2027-01-05,06:13:00,2:00,Ads
-    2027-01-05,06:15:00,2:00,Traffic
-    2027-01-05,06:17:00,5:44,Paper Review
-    2027-01-05,06:22:44,6:00,Music
+  rows = """
+    06:00:00,5:00,World News
+    06:05:00,1:47,Good Morning Lagos
+    06:06:47,6:13,Music
+    06:13:00,2:00,Ads
+    06:15:00,2:00,Traffic
+    06:17:00,5:44,Paper Review
+    06:22:44,6:00,Music
     """
+  log = log_header + on_days([4, 5], rows)
   stdout = """
     The 06:00 hour, 2 mornings
     start            segment             length  aired  usual start  habitual overrun
@@ -1300,27 +1264,18 @@ test "a log that ends on an overrun keeps it, and says nothing of the rest" with
 
 test "a log that begins on an overrun keeps it, and says nothing of what came before"
     with scenarios {
-  log = """
-    date,start,length,segment
-    2027-01-04,06:22:44,6:00,Music
-    2027-01-04,06:28:44,2:30,Ads
-    2027-01-04,06:31:14,3:00,Ìròyìn
-    2027-01-04,06:34:14,10:00,Wetin Dey Happen
-    2027-01-04,06:44:14,2:00,Ads
-    2027-01-04,06:46:14,2:00,Traffic
-    2027-01-04,06:48:14,4:00,Sports
-    2027-01-04,06:52:14,7:00,Music
-    2027-01-04,06:59:14,2:00,Ads
-    2027-01-05,06:22:44,6:00,Music
-    2027-01-05,06:28:44,2:30,Ads
-    2027-01-05,06:31:14,3:00,Ìròyìn
-    2027-01-05,06:34:14,10:00,Wetin Dey Happen
-    2027-01-05,06:44:14,2:00,Ads
-    2027-01-05,06:46:14,2:00,Traffic
-    2027-01-05,06:48:14,4:00,Sports
-    2027-01-05,06:52:14,7:00,Music
-    2027-01-05,06:59:14,2:00,Ads
+  rows = """
+    06:22:44,6:00,Music
+    06:28:44,2:30,Ads
+    06:31:14,3:00,Ìròyìn
+    06:34:14,10:00,Wetin Dey Happen
+    06:44:14,2:00,Ads
+    06:46:14,2:00,Traffic
+    06:48:14,4:00,Sports
+    06:52:14,7:00,Music
+    06:59:14,2:00,Ads
     """
+  log = log_header + on_days([4, 5], rows)
   stdout = """
     The 06:00 hour, 2 mornings
     start            segment             length  aired  usual start  habitual overrun
@@ -1365,13 +1320,11 @@ test "a first airing within 5 seconds of its segment's length is that one, howev
     6,Music,music,,3:00,,
     6,Calls,calls,,45:00,,
     """
-  log = """
-    date,start,length,segment
-    2027-01-04,06:12:00,6:05,Music
-    2027-01-04,06:18:05,41:55,Calls
-    2027-01-05,06:12:00,6:05,Music
-    2027-01-05,06:18:05,41:55,Calls
+  rows = """
+    06:12:00,6:05,Music
+    06:18:05,41:55,Calls
     """
+  log = log_header + on_days([4, 5], rows)
   stdout = """
     The 06:00 hour, 2 mornings
     start       segment  length  aired  usual start  habitual overrun
@@ -1397,21 +1350,19 @@ test "a late start isn't an overrun, though the opening songs run together" with
     6,Calls,calls,,50:00,,
     """
   names = "logged,segment\nMUS *,Music\n"
-  log = """
-    date,start,length,segment
-    2027-01-04,06:03:00,3:00,MUS A
-    2027-01-04,06:06:00,3:00,MUS B
-    2027-01-04,06:09:00,3:00,MUS C
-    2027-01-04,06:12:00,48:00,Calls
-    2027-01-05,06:03:00,3:00,MUS A
-    2027-01-05,06:06:00,3:00,MUS B
-    2027-01-05,06:09:00,3:00,MUS C
-    2027-01-05,06:12:00,48:00,Calls
-    2027-01-06,06:15:00,3:00,MUS A
-    2027-01-06,06:18:00,3:00,MUS B
-    2027-01-06,06:21:00,3:00,MUS C
-    2027-01-06,06:24:00,36:00,Calls
+  late = """
+    06:03:00,3:00,MUS A
+    06:06:00,3:00,MUS B
+    06:09:00,3:00,MUS C
+    06:12:00,48:00,Calls
     """
+  latest = """
+    06:15:00,3:00,MUS A
+    06:18:00,3:00,MUS B
+    06:21:00,3:00,MUS C
+    06:24:00,36:00,Calls
+    """
+  log = log_header + on_days([4, 5], late) + on_days([6], latest)
   stdout = """
     The 06:00 hour, 3 mornings
     start       segment  length  aired  usual start  habitual overrun
@@ -1436,19 +1387,14 @@ test "an invisible character in a name or a pattern drops no segment" with scena
     6,Music,music,,49:00,,
     """
   names = "logged,segment\nMUS\u{2060} *,Music\n"
-  log = """
-    date,start,length,segment
-    2027-01-04,06:00:00,5:00,News
-    2027-01-04,06:05:00,5:00,Sports\u{200b}
-    2027-01-04,06:10:00,2:00,Traf\u{ad}fic
-    2027-01-04,06:12:00,24:00,\u{200e}MUS A
-    2027-01-04,06:36:00,24:00,MUS B
-    2027-01-05,06:00:00,5:00,News
-    2027-01-05,06:05:00,5:00,Sports\u{200b}
-    2027-01-05,06:10:00,2:00,Traf\u{ad}fic
-    2027-01-05,06:12:00,24:00,\u{200e}MUS A
-    2027-01-05,06:36:00,24:00,MUS B
+  rows = """
+    06:00:00,5:00,News
+    06:05:00,5:00,Sports\u{200b}
+    06:10:00,2:00,Traf\u{ad}fic
+    06:12:00,24:00,\u{200e}MUS A
+    06:36:00,24:00,MUS B
     """
+  log = log_header + on_days([4, 5], rows)
   stdout = """
     The 06:00 hour, 2 mornings
     start            segment  length  aired  usual start  habitual overrun
