@@ -1409,62 +1409,6 @@ test "an invisible character in a name or a pattern drops no segment" with scena
 
 const invisibles = "\u{ad}\u{200b}\u{200c}\u{200d}\u{200e}\u{200f}\u{2060}\u{feff}"
 
-// The names in the plan, then in the log, and then in the playout file.
-const spellings: List<Text> = ["World News", "Ìròyìn", "Music", "Ads"]
-  + ["world  news ", "I\u{300}ròyìn", "MUS Ye", "MUS ", "JIN Sting", "Ads", " "]
-  + [" MUS *", "Music", "JIN*", " "]
-
-// The words that can be seen in the report.
-fn report_with(names: [Text]) -> List<Text> {
-  write_file(
-    "plan.csv",
-    """
-      hour,segment,kind,start,length,min,max
-      6,{names[0]},news,,5:00,,
-      6,{names[1]},news,,5:00,,
-      6,{names[2]},music,,45:00,,
-      6,{names[3]},ads,,5:00,,
-      """,
-  )
-  write_file(
-    "log.csv",
-    """
-      date,start,length,segment
-      2027-01-04,06:00:00,5:00,{names[4]}
-      2027-01-04,06:05:00,5:00,{names[5]}
-      2027-01-04,06:10:00,5:00,{names[6]}
-      2027-01-04,06:15:00,5:00,{names[7]}
-      2027-01-04,06:20:00,0:05,{names[8]}
-      2027-01-04,06:55:00,0:00,{names[9]}
-      ,,,{names[10]}
-      """,
-  )
-  write_file("names.csv", "logged,segment\n{names[11]},{names[12]}\n{names[13]},{names[14]}\n")
-  ran = run_command("plan.csv log.csv --playout names.csv --text")
-  expect ran.exit_code == 0
-  var seen = copy ran.stdout
-  for c in invisibles.chars { seen = seen.replace("{c}", "") }
-
-  // A name is shown as it was written, so a space before a last invisible character isn't trimmed.
-  seen.replace(" ,", ",").words().map(word => Text(word))
-}
-
-test "an invisible character changes nothing, wherever it's put in any name" with scenarios {
-  marks = invisibles.char_list()
-  which = each(0..spellings.size)
-  with_tool(() => {
-    expected = report_with(spellings)
-    letters = spellings[which].char_list().map(c => "{c}")
-    for at in 0..=letters.size {
-      for added in ["{marks[(which + at) % marks.size]}", "{invisibles}"] {
-        var names = copy spellings
-        names[which] = (letters[..at] + [added] + letters[at..]).join("")
-        expect report_with(names) == expected
-      }
-    }
-  })
-}
-
 test "an hour that's a second too short is impossible, though another hour fits" with scenarios {
   planned = """
     hour,segment,kind,start,length,min,max
@@ -1635,5 +1579,65 @@ test "a chart that can't be saved is named, and isn't printed" with scenarios {
     write_file("plan.csv", three_segments)
     ran = run_command("plan.csv -o nowhere/clock.svg")
     expect ran.exit_code == 3 and ran.stdout == "" and ran.stderr.contains("nowhere")
+  })
+}
+
+// Each name in these files is between two bars, which are left out when the file is written.
+const marked_plan = """
+  hour,segment,kind,start,length,min,max
+  6,|World News|,news,,5:00,,
+  6,|Ìròyìn|,news,,5:00,,
+  6,|Music|,music,,45:00,,
+  6,|Ads|,ads,,5:00,,
+  """
+
+const marked_log = """
+  date,start,length,segment
+  2027-01-04,06:00:00,5:00,|world  news |
+  2027-01-04,06:05:00,5:00,|I\u{300}ròyìn|
+  2027-01-04,06:10:00,5:00,|MUS Ye|
+  2027-01-04,06:15:00,5:00,|MUS |
+  2027-01-04,06:20:00,0:05,|JIN Sting|
+  2027-01-04,06:55:00,0:00,|Ads|
+  ,,,| |
+  """
+
+const marked_playout = "logged,segment\n| MUS *|,|Music|\n|JIN*|,| |\n"
+
+// Returns a file for each place in each of its marked names, with `added` put in at that place.
+fn with_each_insertion(marked: Str, added: Str) -> List<Text> {
+  var files = List<Text>(), is_in_name = false, end = 0
+  for c in marked.chars {
+    end += c.utf8_size()
+    if c == '|' { is_in_name = not is_in_name }
+    if is_in_name {
+      files.push("{marked[..end]}{added}{marked[end..]}".replace("|", ""))
+    }
+  }
+
+  files
+}
+
+fn visible_words_of_report() -> List<Text> {
+  ran = run_command("plan.csv log.csv --playout names.csv --text")
+  expect ran.exit_code == 0
+  var seen = copy ran.stdout
+  for c in invisibles.chars { seen = seen.replace("{c}", "") }
+
+  // A name is shown as it was written, so a space before a last invisible character isn't trimmed.
+  seen.replace(" ,", ",").words().map(word => Text(word))
+}
+
+test "an invisible character changes nothing, wherever it's put in any name" with scenarios {
+  files = [("plan.csv", marked_plan), ("log.csv", marked_log), ("names.csv", marked_playout)]
+  (changed, marked) = each(files)
+  added = each(invisibles.char_list().map(c => "{c}") + ["{invisibles}"])
+  with_tool(() => {
+    for (file, text) in files { write_file(file, text.replace("|", "")) }
+    expected = visible_words_of_report()
+    for text in with_each_insertion(marked, added) {
+      write_file(changed, text)
+      expect visible_words_of_report() == expected
+    }
   })
 }
