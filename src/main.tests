@@ -1,19 +1,12 @@
 // These tests run the real main on a simulated machine.
-import file_details
-import server/scenarios {
-  CommandResult, check_all_or_nothing, main_host, read_file, run_command, write_file,
-}
+import server/scenarios { CommandResult, run_command, write_file }
+import ./end_to_end/plans { busy_hour, lagos_hour, one_hour, three_segments }
 import ./protractor
 
-const plan_header = "hour,segment,kind,start,length,min,max\n"
-const log_header = "date,start,length,segment\n"
+pub const plan_header = "hour,segment,kind,start,length,min,max\n"
+pub const log_header = "date,start,length,segment\n"
 
-// Repeats a morning's rows for each of these days of January 2027, with its date in front.
-fn on_days(days: [Int], rows: Str) -> Text {
-  days.flat_map(day => rows.lines().map(row => "2027-01-{day.zero_pad(2)},{row}\n")).join("")
-}
-
-const small_plan = """
+pub const small_plan = """
   hour,segment,kind,start,length,min,max
   6,News,news,0:00,5:00,,
   6,Music,music,,20:00,10:00,
@@ -22,7 +15,7 @@ const small_plan = """
   6,Ads,ads,,4:00,,
   """
 
-const small_log = """
+pub const small_log = """
   date,start,length,segment
   2027-01-04,06:00:00,6:00,News
   2027-01-04,06:06:00,25:00,Music
@@ -35,7 +28,8 @@ const small_log = """
   2027-01-05,06:33:20,24:00,Calls
   """
 
-fn with_tool(scene: fn()) {
+// The machine starts with the small plan and log, as plan.csv and log.csv.
+pub fn with_tool(scene: fn()) {
   scenarios.run(
     main,
     autostart: false,
@@ -45,10 +39,10 @@ fn with_tool(scene: fn()) {
 }
 
 // What the plan, the log and the `--playout` file hold, and the rest of the command line.
-data Given { planned: Text, log: Text? = none, names: Text? = none, options: Text = "" }
+pub data Given { planned: Text, log: Text? = none, names: Text? = none, options: Text = "" }
 
 // Runs the command with `--text`, and compares all that it prints.
-fn check_report(given: Given, expected: CommandResult) {
+pub fn check_report(given: Given, expected: CommandResult) {
   with_tool(() => {
     var arguments = "plan.csv"
     write_file("plan.csv", given.planned)
@@ -66,20 +60,13 @@ fn check_report(given: Given, expected: CommandResult) {
   })
 }
 
-test "the fitted plan is printed" with scenarios {
-  stdout = """
-    The 06:00 hour, no mornings logged
-    start            segment  length
-    06:00:00  fixed  News       5:00
-    06:05:00         Music     25:00
-    06:30:00  fixed  Traffic    2:00
-    06:32:00         Calls     24:00
-    06:56:00         Ads        4:00
+pub fn refused(message: Str) -> CommandResult {
+  CommandResult { exit_code: 2, stderr: "showclock: {message}\n" }
+}
 
-    """
-  with_tool(() => {
-    expect run_command("plan.csv --text") == CommandResult { stdout }
-  })
+// Repeats a morning's rows for each of these days of January 2027, with its date in front.
+pub fn on_days(days: [Int], rows: Str) -> Text {
+  days.flat_map(day => rows.lines().map(row => "2027-01-{day.zero_pad(2)},{row}\n")).join("")
 }
 
 test "the logs are compared with the plan" with scenarios {
@@ -102,159 +89,6 @@ test "the logs are compared with the plan" with scenarios {
     expect run_command("plan.csv log.csv --tolerance=-1").exit_code == 2
   })
 }
-
-test "a morning that misses every planned hour gets a warning" with scenarios {
-  stderr = "showclock: 2027-01-06 is left out, since none of its log is in a planned hour\n"
-  with_tool(() => {
-    write_file("utc.csv", "date,start,length,segment\n2027-01-06,05:00:00,5:00,News\n")
-    stdout = run_command("plan.csv log.csv").stdout
-    expect run_command("plan.csv log.csv utc.csv") == CommandResult { stdout, stderr }
-  })
-}
-
-test "so does a morning on which everything was skipped" with scenarios {
-  with_tool(() => {
-    write_file("off.csv", "date,start,length,segment\n2027-01-06,06:00:00,0:00,News\n")
-    expect run_command("plan.csv log.csv off.csv").stderr
-      == "showclock: 2027-01-06 is left out, since every length in its log is 0:00\n"
-  })
-}
-
-test "every impossible hour is reported, and nothing is printed" with scenarios {
-  rows = """
-    5,Music,music,,,1:00,
-    6,News,news,0:00,5:00,,
-    6,Music,music,,,26:00,
-    6,Traffic,traffic,30:00,30:00,,
-    7,Music,music,,,1:00,59:00
-    8,News,news,0:10,59:50,,
-    9,Music,music,,,1:00,
-    9,Traffic,traffic,30:00,2:00,,
-    9,Ads,ads,20:00,2:00,,
-    """
-  stderr = """
-    showclock: the 06:00 hour is impossible: 06:00:00 to 06:30:00 is 1:00 too short for News, Music, at their shortest
-    showclock: the 07:00 hour is impossible: 07:00:00 to 08:00:00 is 1:00 too long for Music, at their longest
-    showclock: the 08:00 hour is impossible: nothing is planned from 08:00:00 to 08:00:10
-    showclock: the 09:00 hour is impossible: Ads is fixed at 09:20:00, but is listed after Traffic, which is fixed at 09:30:00
-
-    """
-  with_tool(() => {
-    write_file("plan.csv", "{plan_header}{rows}")
-    expect run_command("plan.csv") == CommandResult { exit_code: 1, stderr }
-  })
-}
-
-fn refused(message: Str) -> CommandResult {
-  CommandResult { exit_code: 2, stderr: "showclock: {message}\n" }
-}
-
-test "a file that can't be read is named" with scenarios {
-  with_tool(() => {
-    write_file("bad.csv", "{plan_header}6,News,news,,,,\n")
-    expect run_command("bad.csv") == refused("bad.csv, line 2: give a length or a min")
-    expect run_command("plan.csv log.csv log.csv")
-      == refused("log.csv, line 2: News at 06:00:00 on 2027-01-04 is logged twice")
-    expect run_command("gone.csv") == refused("gone.csv: no such file or folder")
-  })
-}
-
-test "the chart is printed, or saved" with scenarios {
-  with_tool(() => {
-    printed = run_command("plan.csv log.csv --title Daybreak").stdout
-    expect printed.starts_with("<svg") and printed.contains(">Daybreak</text>")
-    expect run_command("plan.csv log.csv --title Daybreak -o clock.svg") == CommandResult {}
-    expect read_file("clock.svg") == printed
-    expect run_command("plan.csv -o nowhere/clock.svg").exit_code == 3
-  })
-}
-
-test "an input is never overwritten" with scenarios {
-  with_tool(() => {
-    expect run_command("plan.csv log.csv -o ./log.csv") == refused("--out would overwrite log.csv")
-    expect run_command("plan.csv -o plan.csv") == refused("--out would overwrite plan.csv")
-    expect read_file("log.csv") == small_log and read_file("plan.csv") == small_plan
-  })
-}
-
-test "a log isn't lost when the chart's name is forgotten" with scenarios {
-  monday = """
-    date,start,length,segment
-    2027-01-04,06:00:00,6:00,News
-    2027-01-04,06:06:00,54:00,Music
-    """
-  stdout = """
-    The 06:00 hour, 2 mornings
-    start            segment  length  aired  usual start  habitual overrun
-    06:00:00  fixed  News       5:00      2         0:00  +1:00 on 2 of 2 mornings
-    06:05:00         Music     55:00      2        +1:00
-
-    """
-  with_tool(() => {
-    write_file("plan.csv", "{plan_header}6,News,news,0:00,5:00,,\n6,Music,music,,55:00,,\n")
-    write_file("mon.csv", monday)
-    write_file("tue.csv", monday.replace("2027-01-04", "2027-01-05"))
-    expect run_command("plan.csv -o mon.csv tue.csv") == refused("--out would overwrite mon.csv")
-    expect run_command("plan.csv mon.csv tue.csv --text") == CommandResult { stdout }
-  })
-}
-
-test "--out replaces any file but a CSV one, however it's reached" with scenarios {
-  (name, is_kept) = each(
-    ("mon.csv", true),
-    ("MON.CSV", true),
-    ("clock.svg.cSv", true),
-    (".csv", true),
-    ("clock.svg", false),
-    ("mon.csv.txt", false),
-    ("moncsv", false),
-  )
-  with_tool(() => {
-    main_host().edit_disk(disk => {
-      with Fs, Disk, FileInfo, FileControl = edit disk {
-        file_details.make_symlink(system.any_path(name), "link") catch e { panic("{e}") }
-        file_details.make_symlink("link", "latest.svg") catch e { panic("{e}") }
-      }
-    })
-
-    for out in [name, "./{name}", "link", "latest.svg"] {
-      for command in ["plan.csv", "plan.csv log.csv --text"] {
-        write_file(name, "before")
-        ran = run_command("{command} -o {out}")
-        if is_kept {
-          expect read_file(name) == "before"
-          expect ran.exit_code == 2 and ran.stdout == "" and ran.stderr.contains(name)
-        } else {
-          expect ran == CommandResult {} and read_file(name) == run_command(command).stdout
-        }
-      }
-    }
-  })
-}
-
-test "a name that ends in .csv can be saved to while it's free" with scenarios {
-  with_tool(() => {
-    expect run_command("plan.csv -o new.csv") == CommandResult {}
-    expect run_command("plan.csv --text -o new.csv") == refused("--out would overwrite new.csv")
-    expect read_file("new.csv") == run_command("plan.csv").stdout
-  })
-}
-
-test "whatever fails, the saved chart is the old one or the new one" with scenarios {
-  with_tool(() => {
-    write_file("clock.svg", "last week's")
-    check_all_or_nothing("plan.csv -o clock.svg")
-  })
-}
-
-const one_hour = """
-  hour,segment,kind,start,length,min,max
-  6,News,news,0:00,5:00,,
-  6,Music,music,,25:00,10:00,
-  6,Traffic,traffic,30:00,2:00,,
-  6,Calls,calls,,26:00,10:00,
-  6,Ads,ads,58:00,2:00,,
-  """
 
 test "a filler that starts early and ends on time isn't called out" with scenarios {
   rows = """
@@ -533,20 +367,6 @@ test "a segment may move to the hour before, but not from an hour that doesn't c
   check_report(Given { planned: two_hours, log }, CommandResult { stdout })
 }
 
-const busy_hour = """
-  hour,segment,kind,start,length,min,max
-  6,News,news,0:00,5:00,,
-  6,Music,music,,10:00,6:00,
-  6,Ads,ads,,2:00,,
-  6,Traffic,traffic,17:00,2:00,,
-  6,Ads,ads,,2:00,,
-  6,Calls,calls,,15:00,,
-  6,Music,music,,10:00,,
-  6,Link,other,,1:00,,
-  6,Music,music,,7:00,,
-  6,Sports,other,,6:00,,
-  """
-
 test "a playout file may only name the plan's segments" with scenarios {
   names = "logged,segment\nMUS *,music\nCOM *,Adverts\n"
   log = "date,start,length,segment\n2027-01-04,06:00:00,5:00,News\n"
@@ -554,41 +374,6 @@ test "a playout file may only name the plan's segments" with scenarios {
     Given { planned: busy_hour, log, names },
     refused("names.csv, line 3: segment should be in the plan, or blank, but is 'Adverts'"),
   )
-}
-
-test "the playout file is never overwritten" with scenarios {
-  with_tool(() => {
-    write_file("names.csv", "logged,segment\n")
-    expect run_command("plan.csv --playout names.csv -o ./names.csv")
-      == refused("--out would overwrite names.csv")
-    expect read_file("names.csv") == "logged,segment\n"
-  })
-}
-
-test "a row is logged twice only if its own title is, even a jingle's" with scenarios {
-  with_tool(() => {
-    write_file("names.csv", "logged,segment\nMUS *,Music\nJIN *,\n")
-    for (file, title) in [("a", "MUS Ye"), ("b", "MUS Fall"), ("c", "JIN Sting")] {
-      write_file(file, "date,start,length,segment\n2027-01-04,06:05:00,3:00,{title}\n")
-    }
-
-    expect run_command("plan.csv a b c --playout names.csv").exit_code == 0
-    expect run_command("plan.csv a a --playout names.csv")
-      == refused("a, line 2: MUS Ye at 06:05:00 on 2027-01-04 is logged twice")
-    expect run_command("plan.csv c c --playout names.csv")
-      == refused("c, line 2: JIN Sting at 06:05:00 on 2027-01-04 is logged twice")
-  })
-}
-
-test "a morning of only jingles is left out, with a warning" with scenarios {
-  stderr = "showclock: 2027-01-06 is left out, since only jingles aired\n"
-  with_tool(() => {
-    write_file("names.csv", "logged,segment\nJIN *,\n")
-    write_file("off.csv", "date,start,length,segment\n2027-01-06,06:29:55,0:10,JIN Sting\n")
-    stdout = run_command("plan.csv log.csv --text").stdout
-    expect run_command("plan.csv log.csv off.csv --playout names.csv --text")
-      == CommandResult { stdout, stderr }
-  })
 }
 
 test "a row takes the name of the first line that matches it, and joins within 1:00"
@@ -928,25 +713,6 @@ test "nothing is shared within the tolerance, with what's not logged, or out of 
     """
   check_report(Given { planned, log, names, options: "--tolerance 30" }, CommandResult { stdout })
 }
-
-const lagos_hour = """
-  hour,segment,kind,start,length,min,max
-  6,World News,news,0:00,5:00,,
-  6,Good Morning Lagos,other,,2:00,1:00,2:30
-  6,Music,music,,7:00,4:00,
-  6,Ads,ads,,2:00,,
-  6,Traffic,traffic,15:00,2:00,,
-  6,Paper Review,news,,6:00,4:00,6:00
-  6,Music,music,,5:00,3:00,
-  6,Ads,ads,,2:30,,
-  6,Ìròyìn,news,30:00,3:00,,
-  6,Wetin Dey Happen,calls,,9:00,6:00,10:00
-  6,Ads,ads,,2:00,,
-  6,Traffic,traffic,45:00,2:00,,
-  6,Sports,other,,4:00,3:00,4:00
-  6,Music,music,,7:00,3:00,
-  6,Ads,ads,58:00,2:00,,
-  """
 
 test "the example plan is rounded to half minutes" with scenarios {
   second_hour = """
@@ -1409,40 +1175,6 @@ test "an invisible character in a name or a pattern drops no segment" with scena
 
 const invisibles = "\u{ad}\u{200b}\u{200c}\u{200d}\u{200e}\u{200f}\u{2060}\u{feff}"
 
-test "an hour that's a second too short is impossible, though another hour fits" with scenarios {
-  planned = """
-    hour,segment,kind,start,length,min,max
-    6,Music,music,,,1:00,
-    7,News,news,0:00,5:00,,
-    7,Music,music,,30:00,25:01,
-    7,Calls,calls,30:00,30:00,,
-    """
-  stderr = "showclock: the 07:00 hour is impossible: "
-    + "07:00:00 to 07:30:00 is 0:01 too short for News, Music, at their shortest\n"
-  check_report(Given { planned }, CommandResult { exit_code: 1, stderr })
-}
-
-test "what a max holds back goes to the other segments, and an odd second to the earlier"
-    with scenarios {
-  planned = """
-    hour,segment,kind,start,length,min,max
-    6,News,news,0:00,4:59,,
-    6,Music,music,,10:00,5:00,
-    6,Papers,news,,8:00,5:00,10:00
-    6,Calls,calls,,10:00,5:00,
-    """
-  stdout = """
-    The 06:00 hour, no mornings logged
-    start            segment  length
-    06:00:00  fixed  News       4:59
-    06:04:59         Music     22:31
-    06:27:30         Papers    10:00
-    06:37:30         Calls     22:30
-
-    """
-  check_report(Given { planned }, CommandResult { stdout })
-}
-
 test "one length keeps the odd seconds if the nearest multiples don't fit" with scenarios {
   planned = """
     hour,segment,kind,start,length,min,max
@@ -1460,13 +1192,6 @@ test "one length keeps the odd seconds if the nearest multiples don't fit" with 
     """
   check_report(Given { planned, options: "--round 60" }, CommandResult { stdout })
 }
-
-const three_segments = """
-  hour,segment,kind,start,length,min,max
-  6,News,news,0:00,5:00,,
-  6,Calls,calls,,25:00,,
-  6,Music,music,,30:00,,
-  """
 
 test "an overrun on half of the mornings isn't a habit, and the figures are medians"
     with scenarios {
@@ -1494,53 +1219,6 @@ test "an overrun on half of the mornings isn't a habit, and the figures are medi
 
     """
   check_report(Given { planned: three_segments, log }, CommandResult { stdout })
-}
-
-test "a morning's rows may be in several files, in any order and any case" with scenarios {
-  first = """
-    date,start,length,segment
-    2027-01-04,06:30:40,29:20,MUSIC
-    2027-01-05,09:00:00,5:00,News
-    """
-  second = """
-    date,start,length,segment
-    2027-01-04,06:05:10,25:30,calls
-    2027-01-04,06:00:00,5:10,News
-    """
-  stdout = """
-    The 06:00 hour, 1 morning
-    start            segment  length  aired  usual start  habitual overrun
-    06:00:00  fixed  News       5:00      1         0:00
-    06:05:00         Calls     25:00      1        +0:10
-    06:30:00         Music     30:00      1        +0:40
-
-    """
-  stderr = "showclock: 2027-01-05 is left out, since none of its log is in a planned hour\n"
-  with_tool(() => {
-    write_file("plan.csv", three_segments)
-    write_file("a.csv", first)
-    write_file("b.csv", second)
-    expect run_command("plan.csv a.csv b.csv --text") == CommandResult { stdout, stderr }
-  })
-}
-
-test "a row that's in two files is refused, though its length and spelling differ" with scenarios {
-  first = """
-    date,start,length,segment
-    2027-01-04,06:00:00,5:00,News
-    """
-  second = """
-    date,start,length,segment
-    2027-01-04,06:05:00,25:00,Calls
-    2027-01-04,06:00:00,5:10,NE\u{200b}WS
-    """
-  with_tool(() => {
-    write_file("plan.csv", three_segments)
-    write_file("a.csv", first)
-    write_file("b.csv", second)
-    expect run_command("plan.csv a.csv b.csv --text")
-      == refused("b.csv, line 3: NE\u{200b}WS at 06:00:00 on 2027-01-04 is logged twice")
-  })
 }
 
 test "a late start frees a namesake for any airing, and not just the first" with scenarios {
@@ -1572,14 +1250,6 @@ test "a late start frees a namesake for any airing, and not just the first" with
 
     """
   check_report(Given { planned, log, names }, CommandResult { stdout })
-}
-
-test "a chart that can't be saved is named, and isn't printed" with scenarios {
-  with_tool(() => {
-    write_file("plan.csv", three_segments)
-    ran = run_command("plan.csv -o nowhere/clock.svg")
-    expect ran.exit_code == 3 and ran.stdout == "" and ran.stderr.contains("nowhere")
-  })
 }
 
 // Each name in these files is between two bars, which are left out when the file is written.
