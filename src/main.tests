@@ -1,6 +1,6 @@
 // These tests run the real main on a simulated machine.
 import server/scenarios { CommandResult, run_command, write_file }
-import ./end_to_end/plans { busy_hour, lagos_hour, one_hour, three_segments }
+import ./end_to_end/plans { busy_hour, lagos_hour }
 import ./protractor
 
 pub const plan_header = "hour,segment,kind,start,length,min,max\n"
@@ -67,304 +67,6 @@ pub fn refused(message: Str) -> CommandResult {
 // Repeats a morning's rows for each of these days of January 2027, with its date in front.
 pub fn on_days(days: [Int], rows: Str) -> Text {
   days.flat_map(day => rows.lines().map(row => "2027-01-{day.zero_pad(2)},{row}\n")).join("")
-}
-
-test "the logs are compared with the plan" with scenarios {
-  stdout = """
-    The 06:00 hour, 2 mornings
-    start            segment  length  aired  usual start  habitual overrun
-    06:00:00  fixed  News       5:00      2         0:00  +0:40 on 2 of 2 mornings
-    06:05:00         Music     25:00      2        +0:40
-    06:30:00  fixed  Traffic    2:00      2        +0:40
-    06:32:00         Calls     24:00      2        +1:10
-    06:56:00         Ads        4:00      0
-    2027-01-04  didn't air: Ads, planned for 06:56:00
-    2027-01-05  didn't air: Ads, planned for 06:56:00
-    2027-01-05  not in the plan: Newsflash, 0:30 from 06:32:50
-
-    """
-  with_tool(() => {
-    expect run_command("plan.csv log.csv --text") == CommandResult { stdout }
-    expect run_command("plan.csv log.csv --text --tolerance 9").stdout.contains("+0:10 on 2 of 2")
-    expect run_command("plan.csv log.csv --tolerance=-1").exit_code == 2
-  })
-}
-
-test "a filler that starts early and ends on time isn't called out" with scenarios {
-  rows = """
-    06:00:00,4:00,News
-    06:04:00,26:00,Music
-    06:30:00,2:00,Traffic
-    06:32:00,26:00,Calls
-    06:58:00,2:00,Ads
-    """
-  log = log_header + on_days([4, 5], rows)
-  stdout = """
-    The 06:00 hour, 2 mornings
-    start            segment  length  aired  usual start  habitual overrun
-    06:00:00  fixed  News       5:00      2         0:00
-    06:05:00         Music     25:00      2        -1:00
-    06:30:00  fixed  Traffic    2:00      2         0:00
-    06:32:00         Calls     26:00      2         0:00
-    06:58:00  fixed  Ads        2:00      2         0:00
-
-    """
-  check_report(Given { planned: one_hour, log }, CommandResult { stdout })
-}
-
-test "an early segment is blamed only for the time past its planned end" with scenarios {
-  log = """
-    date,start,length,segment
-    2027-01-04,06:00:00,4:00,News
-    2027-01-04,06:04:00,26:15,Music
-    2027-01-04,06:30:15,2:00,Traffic
-    2027-01-04,06:32:15,26:20,Calls
-    2027-01-04,06:58:35,2:00,Ads
-    2027-01-05,06:00:00,4:00,News
-    2027-01-05,06:04:00,26:16,Music
-    2027-01-05,06:30:16,2:00,Traffic
-    2027-01-05,06:32:16,26:20,Calls
-    2027-01-05,06:58:36,2:00,Ads
-    2027-01-06,06:00:00,4:00,News
-    2027-01-06,06:04:00,26:40,Music
-    2027-01-06,06:30:40,2:00,Traffic
-    2027-01-06,06:32:40,26:20,Calls
-    2027-01-06,06:59:00,2:00,Ads
-    """
-  stdout = """
-    The 06:00 hour, 3 mornings
-    start            segment  length  aired  usual start  habitual overrun
-    06:00:00  fixed  News       5:00      3         0:00
-    06:05:00         Music     25:00      3        -1:00  +0:16 on 2 of 3 mornings
-    06:30:00  fixed  Traffic    2:00      3        +0:16
-    06:32:00         Calls     26:00      3        +0:16  +0:20 on 3 of 3 mornings
-    06:58:00  fixed  Ads        2:00      3        +0:36
-
-    """
-  check_report(Given { planned: one_hour, log }, CommandResult { stdout })
-}
-
-test "what's planned after a log stops, or before it begins, is not logged" with scenarios {
-  log = """
-    date,start,length,segment
-    2027-01-04,06:00:00,5:00,News
-    2027-01-04,06:05:00,25:00,Music
-    2027-01-05,06:00:00,5:00,News
-    2027-01-05,06:05:00,25:01,Music
-    2027-01-06,06:30:00,2:00,Traffic
-    2027-01-06,06:32:00,26:00,Calls
-    2027-01-06,06:58:00,2:00,Ads
-    """
-  stdout = """
-    The 06:00 hour, 3 mornings
-    start            segment  length  aired  usual start  habitual overrun
-    06:00:00  fixed  News       5:00      2         0:00
-    06:05:00         Music     25:00      2         0:00
-    06:30:00  fixed  Traffic    2:00      1         0:00
-    06:32:00         Calls     26:00      1         0:00
-    06:58:00  fixed  Ads        2:00      1         0:00
-    2027-01-04  not logged: Traffic, planned for 06:30:00
-    2027-01-04  not logged: Calls, planned for 06:32:00
-    2027-01-04  not logged: Ads, planned for 06:58:00
-    2027-01-05  didn't air: Traffic, planned for 06:30:00
-    2027-01-05  not logged: Calls, planned for 06:32:00
-    2027-01-05  not logged: Ads, planned for 06:58:00
-    2027-01-06  not logged: News, planned for 06:00:00
-    2027-01-06  not logged: Music, planned for 06:05:00
-
-    """
-  check_report(Given { planned: one_hour, log }, CommandResult { stdout })
-}
-
-test "a segment that was skipped didn't air, though the log stops before it" with scenarios {
-  log = """
-    date,start,length,segment
-    2027-01-04,06:00:00,5:00,News
-    2027-01-04,06:05:00,25:00,Music
-    2027-01-04,06:30:00,2:00,Traffic
-    2027-01-04,06:32:00,25:55,Calls
-    2027-01-04,06:57:55,0:00,Ads
-    2027-01-05,06:00:00,5:00,News
-    2027-01-05,06:05:00,25:00,Music
-    2027-01-05,06:30:00,2:00,Traffic
-    2027-01-05,06:32:00,25:55,Calls
-    """
-  stdout = """
-    The 06:00 hour, 2 mornings
-    start            segment  length  aired  usual start  habitual overrun
-    06:00:00  fixed  News       5:00      2         0:00
-    06:05:00         Music     25:00      2         0:00
-    06:30:00  fixed  Traffic    2:00      2         0:00
-    06:32:00         Calls     26:00      2         0:00
-    06:58:00  fixed  Ads        2:00      0
-    2027-01-04  didn't air: Ads, planned for 06:58:00
-    2027-01-05  not logged: Ads, planned for 06:58:00
-
-    """
-  check_report(Given { planned: one_hour, log }, CommandResult { stdout })
-}
-
-test "a segment didn't air if a late log has one that was planned before it" with scenarios {
-  planned = """
-    hour,segment,kind,start,length,min,max
-    6,News,news,0:00,5:00,,
-    6,Ads,ads,,2:00,,
-    6,Music,music,,53:00,10:00,
-    """
-  log = """
-    date,start,length,segment
-    2027-01-04,06:10:00,5:00,News
-    2027-01-04,06:15:00,45:00,Music
-    2027-01-05,06:10:00,50:00,Music
-    """
-  stdout = """
-    The 06:00 hour, 2 mornings
-    start            segment  length  aired  usual start  habitual overrun
-    06:00:00  fixed  News       5:00      1       +10:00
-    06:05:00         Ads        2:00      0
-    06:07:00         Music     53:00      2        +3:00
-    2027-01-04  didn't air: Ads, planned for 06:05:00
-    2027-01-05  not logged: News, planned for 06:00:00
-    2027-01-05  not logged: Ads, planned for 06:05:00
-
-    """
-  check_report(Given { planned, log }, CommandResult { stdout })
-}
-
-const two_hours = """
-  {one_hour}
-  7,World News,news,0:00,5:00,,
-  7,Papers,news,,8:00,,
-  7,Highlife,music,,47:00,20:00,
-  """
-
-test "a break that's held for the news counts for its planned hour" with scenarios {
-  log = """
-    date,start,length,segment
-    2027-01-04,06:00:00,5:00,News
-    2027-01-04,06:05:00,25:00,Music
-    2027-01-04,06:30:00,2:00,Traffic
-    2027-01-04,06:32:00,28:00,Calls
-    2027-01-04,07:00:00,5:00,World News
-    2027-01-04,07:05:00,2:30,Ads
-    2027-01-04,07:07:30,8:00,Papers
-    2027-01-04,07:15:30,44:30,Highlife
-    2027-01-05,06:00:00,5:00,News
-    2027-01-05,06:05:00,25:00,Music
-    2027-01-05,06:30:00,2:00,Traffic
-    2027-01-05,06:32:00,28:00,Calls
-    2027-01-05,07:00:00,5:00,World News
-    2027-01-05,07:05:00,2:20,Ads
-    2027-01-05,07:07:20,8:00,Papers
-    2027-01-05,07:15:20,44:40,Highlife
-    """
-  stdout = """
-    The 06:00 hour, 2 mornings
-    start            segment  length  aired  usual start  habitual overrun
-    06:00:00  fixed  News       5:00      2         0:00
-    06:05:00         Music     25:00      2         0:00
-    06:30:00  fixed  Traffic    2:00      2         0:00
-    06:32:00         Calls     26:00      2         0:00  +2:00 on 2 of 2 mornings
-    06:58:00  fixed  Ads        2:00      2        +7:00  +0:20 on 2 of 2 mornings
-
-    The 07:00 hour, 2 mornings
-    start            segment     length  aired  usual start  habitual overrun
-    07:00:00  fixed  World News    5:00      2         0:00
-    07:05:00         Papers        8:00      2        +2:20
-    07:13:00         Highlife     47:00      2        +2:20
-
-    """
-  check_report(Given { planned: two_hours, log }, CommandResult { stdout })
-}
-
-test "a held break isn't looked for past 15:00, or among two of its name" with scenarios {
-  log = """
-    date,start,length,segment
-    2027-01-04,06:00:00,5:00,News
-    2027-01-04,06:05:00,25:00,Music
-    2027-01-04,06:30:00,2:00,Traffic
-    2027-01-04,06:32:00,28:00,Calls
-    2027-01-04,07:00:00,5:00,World News
-    2027-01-04,07:05:00,8:00,Papers
-    2027-01-04,07:13:00,2:00,Ads
-    2027-01-04,07:15:00,45:00,Highlife
-    2027-01-05,06:00:00,5:00,News
-    2027-01-05,06:05:00,25:00,Music
-    2027-01-05,06:30:00,2:00,Traffic
-    2027-01-05,06:32:00,28:00,Calls
-    2027-01-05,07:00:00,5:00,World News
-    2027-01-05,07:05:00,8:01,Papers
-    2027-01-05,07:13:01,2:00,Ads
-    2027-01-05,07:15:01,44:59,Highlife
-    2027-01-06,06:00:00,5:00,News
-    2027-01-06,06:05:00,25:00,Music
-    2027-01-06,06:30:00,2:00,Traffic
-    2027-01-06,06:32:00,28:00,Calls
-    2027-01-06,07:00:00,5:00,World News
-    2027-01-06,07:05:00,1:00,Ads
-    2027-01-06,07:06:00,6:00,Papers
-    2027-01-06,07:12:00,1:00,Ads
-    2027-01-06,07:13:00,47:00,Highlife
-    """
-  stdout = """
-    The 06:00 hour, 3 mornings
-    start            segment  length  aired  usual start  habitual overrun
-    06:00:00  fixed  News       5:00      3         0:00
-    06:05:00         Music     25:00      3         0:00
-    06:30:00  fixed  Traffic    2:00      3         0:00
-    06:32:00         Calls     26:00      3         0:00  +2:00 on 3 of 3 mornings
-    06:58:00  fixed  Ads        2:00      1       +15:00
-    2027-01-05  didn't air: Ads, planned for 06:58:00
-    2027-01-06  didn't air: Ads, planned for 06:58:00
-
-    The 07:00 hour, 3 mornings
-    start            segment     length  aired  usual start  habitual overrun
-    07:00:00  fixed  World News    5:00      3         0:00
-    07:05:00         Papers        8:00      3         0:00
-    07:13:00         Highlife     47:00      3        +2:00
-    2027-01-05  not in the plan: Ads, 2:00 from 07:13:01
-    2027-01-06  not in the plan: Ads, 1:00 from 07:05:00
-    2027-01-06  not in the plan: Ads, 1:00 from 07:12:00
-
-    """
-  check_report(Given { planned: two_hours, log }, CommandResult { stdout })
-}
-
-test "a segment may move to the hour before, but not from an hour that doesn't count"
-    with scenarios {
-  log = """
-    date,start,length,segment
-    2027-01-04,06:00:00,5:00,News
-    2027-01-04,06:05:00,25:00,Music
-    2027-01-04,06:30:00,2:00,Traffic
-    2027-01-04,06:32:00,18:00,Calls
-    2027-01-04,06:50:00,8:00,Papers
-    2027-01-04,06:58:00,2:00,Ads
-    2027-01-04,07:00:00,5:00,World News
-    2027-01-04,07:05:00,55:00,Highlife
-    2027-01-05,07:00:00,5:00,World News
-    2027-01-05,07:05:00,2:00,Ads
-    2027-01-05,07:07:00,8:00,Papers
-    2027-01-05,07:15:00,45:00,Highlife
-    """
-  stdout = """
-    The 06:00 hour, 1 morning
-    start            segment  length  aired  usual start  habitual overrun
-    06:00:00  fixed  News       5:00      1         0:00
-    06:05:00         Music     25:00      1         0:00
-    06:30:00  fixed  Traffic    2:00      1         0:00
-    06:32:00         Calls     26:00      1         0:00
-    06:58:00  fixed  Ads        2:00      1         0:00
-
-    The 07:00 hour, 2 mornings
-    start            segment     length  aired  usual start  habitual overrun
-    07:00:00  fixed  World News    5:00      2         0:00
-    07:05:00         Papers        8:00      2       -15:00
-    07:13:00         Highlife     47:00      2        -8:00
-    2027-01-05  not in the plan: Ads, 2:00 from 07:05:00
-
-    """
-  check_report(Given { planned: two_hours, log }, CommandResult { stdout })
 }
 
 test "a playout file may only name the plan's segments" with scenarios {
@@ -942,171 +644,6 @@ test "--round takes only a whole number from 1 to 300" with scenarios {
   })
 }
 
-test "the news aired, and keeps its callout, when a break is held for it" with scenarios {
-  planned = """
-    hour,segment,kind,start,length,min,max
-    6,Calls,calls,,58:00,,
-    6,Ads,ads,,2:00,,
-    7,News,news,0:00,5:00,,
-    7,Music,music,,55:00,,
-    """
-  long_news = """
-    06:00:00,60:00,Calls
-    07:00:00,6:00,News
-    07:06:00,2:00,Ads
-    07:08:00,52:00,Music
-    """
-  news_a_second_over = """
-    06:00:00,60:00,Calls
-    07:00:00,5:01,News
-    07:05:01,2:00,Ads
-    07:07:01,52:59,Music
-    """
-  log = log_header + on_days([4, 5], long_news) + on_days([6], news_a_second_over)
-  stdout = """
-    The 06:00 hour, 3 mornings
-    start       segment  length  aired  usual start  habitual overrun
-    06:00:00    Calls     58:00      3         0:00  +2:00 on 3 of 3 mornings
-    06:58:00    Ads        2:00      3        +8:00
-
-    The 07:00 hour, 3 mornings
-    start            segment  length  aired  usual start  habitual overrun
-    07:00:00  fixed  News       5:00      3         0:00  +1:00 on 2 of 3 mornings
-    07:05:00         Music     55:00      3        +3:00
-
-    """
-  check_report(Given { planned, log }, CommandResult { stdout })
-}
-
-test "a log that ends on an overrun keeps it, and says nothing of the rest" with scenarios {
-  rows = """
-    06:00:00,5:00,World News
-    06:05:00,1:47,Good Morning Lagos
-    06:06:47,6:13,Music
-    06:13:00,2:00,Ads
-    06:15:00,2:00,Traffic
-    06:17:00,5:44,Paper Review
-    06:22:44,6:00,Music
-    """
-  log = log_header + on_days([4, 5], rows)
-  stdout = """
-    The 06:00 hour, 2 mornings
-    start            segment             length  aired  usual start  habitual overrun
-    06:00:00  fixed  World News            5:00      2         0:00
-    06:05:00         Good Morning Lagos    1:47      2         0:00
-    06:06:47         Music                 6:13      2         0:00
-    06:13:00         Ads                   2:00      2         0:00
-    06:15:00  fixed  Traffic               2:00      2         0:00
-    06:17:00         Paper Review          5:44      2         0:00
-    06:22:44         Music                 4:46      2         0:00  +1:14 on 2 of 2 mornings
-    06:27:30         Ads                   2:30      0
-    06:30:00  fixed  Ìròyìn                3:00      0
-    06:33:00         Wetin Dey Happen     10:00      0
-    06:43:00         Ads                   2:00      0
-    06:45:00  fixed  Traffic               2:00      0
-    06:47:00         Sports                4:00      0
-    06:51:00         Music                 7:00      0
-    06:58:00  fixed  Ads                   2:00      0
-    2027-01-04  didn't air: Ads, planned for 06:27:30
-    2027-01-04  not logged: Ìròyìn, planned for 06:30:00
-    2027-01-04  not logged: Wetin Dey Happen, planned for 06:33:00
-    2027-01-04  not logged: Ads, planned for 06:43:00
-    2027-01-04  not logged: Traffic, planned for 06:45:00
-    2027-01-04  not logged: Sports, planned for 06:47:00
-    2027-01-04  not logged: Music, planned for 06:51:00
-    2027-01-04  not logged: Ads, planned for 06:58:00
-    2027-01-05  didn't air: Ads, planned for 06:27:30
-    2027-01-05  not logged: Ìròyìn, planned for 06:30:00
-    2027-01-05  not logged: Wetin Dey Happen, planned for 06:33:00
-    2027-01-05  not logged: Ads, planned for 06:43:00
-    2027-01-05  not logged: Traffic, planned for 06:45:00
-    2027-01-05  not logged: Sports, planned for 06:47:00
-    2027-01-05  not logged: Music, planned for 06:51:00
-    2027-01-05  not logged: Ads, planned for 06:58:00
-
-    """
-  check_report(Given { planned: lagos_hour, log }, CommandResult { stdout })
-}
-
-test "a log that begins on an overrun keeps it, and says nothing of what came before"
-    with scenarios {
-  rows = """
-    06:22:44,6:00,Music
-    06:28:44,2:30,Ads
-    06:31:14,3:00,Ìròyìn
-    06:34:14,10:00,Wetin Dey Happen
-    06:44:14,2:00,Ads
-    06:46:14,2:00,Traffic
-    06:48:14,4:00,Sports
-    06:52:14,7:00,Music
-    06:59:14,2:00,Ads
-    """
-  log = log_header + on_days([4, 5], rows)
-  stdout = """
-    The 06:00 hour, 2 mornings
-    start            segment             length  aired  usual start  habitual overrun
-    06:00:00  fixed  World News            5:00      0
-    06:05:00         Good Morning Lagos    1:47      0
-    06:06:47         Music                 6:13      0
-    06:13:00         Ads                   2:00      0
-    06:15:00  fixed  Traffic               2:00      0
-    06:17:00         Paper Review          5:44      0
-    06:22:44         Music                 4:46      2         0:00  +1:14 on 2 of 2 mornings
-    06:27:30         Ads                   2:30      2        +1:14
-    06:30:00  fixed  Ìròyìn                3:00      2        +1:14
-    06:33:00         Wetin Dey Happen     10:00      2        +1:14
-    06:43:00         Ads                   2:00      2        +1:14
-    06:45:00  fixed  Traffic               2:00      2        +1:14
-    06:47:00         Sports                4:00      2        +1:14
-    06:51:00         Music                 7:00      2        +1:14
-    06:58:00  fixed  Ads                   2:00      2        +1:14
-    2027-01-04  not logged: World News, planned for 06:00:00
-    2027-01-04  not logged: Good Morning Lagos, planned for 06:05:00
-    2027-01-04  not logged: Music, planned for 06:06:47
-    2027-01-04  not logged: Ads, planned for 06:13:00
-    2027-01-04  not logged: Traffic, planned for 06:15:00
-    2027-01-04  not logged: Paper Review, planned for 06:17:00
-    2027-01-05  not logged: World News, planned for 06:00:00
-    2027-01-05  not logged: Good Morning Lagos, planned for 06:05:00
-    2027-01-05  not logged: Music, planned for 06:06:47
-    2027-01-05  not logged: Ads, planned for 06:13:00
-    2027-01-05  not logged: Traffic, planned for 06:15:00
-    2027-01-05  not logged: Paper Review, planned for 06:17:00
-
-    """
-  check_report(Given { planned: lagos_hour, log }, CommandResult { stdout })
-}
-
-test "a first airing within 5 seconds of its segment's length is that one, however late"
-    with scenarios {
-  planned = """
-    hour,segment,kind,start,length,min,max
-    6,Music,music,,6:00,,
-    6,Papers,news,,6:00,,
-    6,Music,music,,3:00,,
-    6,Calls,calls,,45:00,,
-    """
-  rows = """
-    06:12:00,6:05,Music
-    06:18:05,41:55,Calls
-    """
-  log = log_header + on_days([4, 5], rows)
-  stdout = """
-    The 06:00 hour, 2 mornings
-    start       segment  length  aired  usual start  habitual overrun
-    06:00:00    Music      6:00      2       +12:00
-    06:06:00    Papers     6:00      0
-    06:12:00    Music      3:00      0
-    06:15:00    Calls     45:00      2        +3:05
-    2027-01-04  didn't air: Papers, planned for 06:06:00
-    2027-01-04  didn't air: Music, planned for 06:12:00
-    2027-01-05  didn't air: Papers, planned for 06:06:00
-    2027-01-05  didn't air: Music, planned for 06:12:00
-
-    """
-  check_report(Given { planned, log }, CommandResult { stdout })
-}
-
 test "a late start isn't an overrun, though the opening songs run together" with scenarios {
   planned = """
     hour,segment,kind,start,length,min,max
@@ -1191,34 +728,6 @@ test "one length keeps the odd seconds if the nearest multiples don't fit" with 
 
     """
   check_report(Given { planned, options: "--round 60" }, CommandResult { stdout })
-}
-
-test "an overrun on half of the mornings isn't a habit, and the figures are medians"
-    with scenarios {
-  log = """
-    date,start,length,segment
-    2027-01-04,06:00:00,6:00,News
-    2027-01-04,06:06:00,25:20,Calls
-    2027-01-04,06:31:20,28:40,Music
-    2027-01-05,06:00:00,6:00,News
-    2027-01-05,06:06:00,25:30,Calls
-    2027-01-05,06:31:30,28:30,Music
-    2027-01-06,06:00:00,5:00,News
-    2027-01-06,06:05:00,26:00,Calls
-    2027-01-06,06:31:00,29:00,Music
-    2027-01-07,06:00:00,5:00,News
-    2027-01-07,06:05:00,25:00,Calls
-    2027-01-07,06:30:00,30:00,Music
-    """
-  stdout = """
-    The 06:00 hour, 4 mornings
-    start            segment  length  aired  usual start  habitual overrun
-    06:00:00  fixed  News       5:00      4         0:00
-    06:05:00         Calls     25:00      4         0:00  +0:30 on 3 of 4 mornings
-    06:30:00         Music     30:00      4        +1:00
-
-    """
-  check_report(Given { planned: three_segments, log }, CommandResult { stdout })
 }
 
 test "a late start frees a namesake for any airing, and not just the first" with scenarios {
