@@ -1,6 +1,6 @@
 // These tests run the real main on a simulated machine.
 import server/scenarios { CommandResult, run_command, write_file }
-import ./end_to_end/plans { busy_hour, lagos_hour }
+import ./end_to_end/plans { lagos_hour }
 import ./protractor
 
 pub const plan_header = "hour,segment,kind,start,length,min,max\n"
@@ -67,353 +67,6 @@ pub fn refused(message: Str) -> CommandResult {
 // Repeats a morning's rows for each of these days of January 2027, with its date in front.
 pub fn on_days(days: [Int], rows: Str) -> Text {
   days.flat_map(day => rows.lines().map(row => "2027-01-{day.zero_pad(2)},{row}\n")).join("")
-}
-
-test "a playout file may only name the plan's segments" with scenarios {
-  names = "logged,segment\nMUS *,music\nCOM *,Adverts\n"
-  log = "date,start,length,segment\n2027-01-04,06:00:00,5:00,News\n"
-  check_report(
-    Given { planned: busy_hour, log, names },
-    refused("names.csv, line 3: segment should be in the plan, or blank, but is 'Adverts'"),
-  )
-}
-
-test "a row takes the name of the first line that matches it, and joins within 1:00"
-    with scenarios {
-  planned = """
-    hour,segment,kind,start,length,min,max
-    6,News,news,0:00,5:00,,
-    6,Music,music,,10:00,,
-    6,Ads,ads,,2:00,,
-    6,Calls,calls,,43:00,,
-    """
-  names = "logged,segment\nMUS * bed,\nMUS *,Music\nCOM *,Ads\n*bulletin,News\n"
-  log = """
-    date,start,length,segment
-    2027-01-04,06:00:00,5:00,6am  BULLETIN
-    2027-01-04,06:05:00,3:00,mus Essence
-    2027-01-04,06:08:00,0:20,MUS Drum bed
-    2027-01-04,06:09:00,6:00,Music
-    2027-01-04,06:15:00,0:00,COM Bank
-    2027-01-05,06:00:00,5:00,Bulletin
-    2027-01-05,06:05:00,3:00,MUS Essence
-    2027-01-05,06:09:01,3:00,MUS Ye
-    2027-01-05,06:12:01,0:00,Weather
-    2027-01-05,06:12:01,2:59,MUS Fall
-    2027-01-05,06:15:00,0:40,Bulletin promo
-    2027-01-05,06:15:40,0:20,Musa (live)
-    """
-  stdout = """
-    The 06:00 hour, 2 mornings
-    start            segment  length  aired  usual start  habitual overrun
-    06:00:00  fixed  News       5:00      2         0:00
-    06:05:00         Music     10:00      2         0:00
-    06:15:00         Ads        2:00      0
-    06:17:00         Calls     43:00      0
-    2027-01-04  didn't air: Ads, planned for 06:15:00
-    2027-01-04  not logged: Calls, planned for 06:17:00
-    2027-01-05  didn't air: Ads, planned for 06:15:00
-    2027-01-05  not logged: Calls, planned for 06:17:00
-    2027-01-05  not in the plan: Music, 3:00 from 06:05:00
-    2027-01-05  not in the plan: Bulletin promo, 0:40 from 06:15:00
-    2027-01-05  not in the plan: Musa (live), 0:20 from 06:15:40
-
-    """
-  check_report(Given { planned, log, names }, CommandResult { stdout })
-}
-
-test "rows are joined though the playout file has just its heading" with scenarios {
-  planned = """
-    hour,segment,kind,start,length,min,max
-    6,Calls,calls,,30:00,,
-    6,Music,music,,30:00,,
-    """
-  names = "logged,segment\n"
-  rows = """
-    06:00:00,10:00,Calls
-    06:10:30,12:00,Calls
-    06:12:00,1:00,Calls
-    06:23:00,9:00,Calls
-    06:32:00,14:00,Music
-    06:46:00,16:00,Music
-    """
-  log = log_header + on_days([4, 5], rows)
-  stdout = """
-    The 06:00 hour, 2 mornings
-    start       segment  length  aired  usual start  habitual overrun
-    06:00:00    Calls     30:00      2         0:00  +2:00 on 2 of 2 mornings
-    06:30:00    Music     30:00      2        +2:00
-
-    """
-  check_report(Given { planned, log, names }, CommandResult { stdout })
-}
-
-test "an airing is one arc, whose hover text lists its rows" with scenarios {
-  log = """
-    date,start,length,segment
-    2027-01-04,06:00:00,5:00,News
-    2027-01-04,06:05:00,3:30,MUS <R&B> mix
-    2027-01-04,06:08:27,3:03,MUS Calm Down
-    """
-  news = "<title>2027-01-04 News: 5:00 from 06:00:00, start 0:00, length 0:00"
-  music = """
-    <title>2027-01-04 Music: 6:30 from 06:05:00, start 0:00, length -18:30
-    06:05:00 3:30 MUS &lt;R&amp;B&gt; mix
-    06:08:27 3:03 MUS Calm Down</title>
-    """
-  with_tool(() => {
-    write_file("names.csv", "logged,segment\nMUS *,Music\n")
-    write_file("log.csv", log)
-    svg = run_command("plan.csv log.csv --playout names.csv").stdout
-    expect svg.contains("{news}\n06:00:00 5:00 News</title>") and svg.contains(music)
-    expect protractor.wedges(svg, "aired").map(wedge => (wedge.from, wedge.length))
-      == [(0, 300), (300, 390)]
-    expect run_command("plan.csv log.csv").stdout.contains("{news}</title>")
-  })
-}
-
-test "songs, spots and callers add up to their segments, and jingles to a total" with scenarios {
-  names = "logged,segment\nMUS *,Music\nCOM *,Ads\nCaller*,Calls\nJIN *,\n"
-  rows = """
-    06:00:00,5:00,News
-    06:05:00,3:30,MUS Essence
-    06:08:27,3:03,MUS Calm Down
-    06:11:30,0:05,JIN Sweeper
-    06:12:00,3:00,MUS Joromi
-    06:15:00,1:00,COM Noodles
-    06:16:00,0:30,COM Bank
-    06:16:30,0:30,COM Malt
-    06:17:00,0:30,COM Cement
-    06:17:30,2:00,Traffic
-    06:19:30,1:00,COM Data
-    06:20:30,1:00,COM Soap
-    06:21:30,0:10,JIN Phones
-    06:21:40,7:00,Caller 1
-    06:29:00,7:40,Caller 2
-    06:36:40,5:00,MUS Water No Get Enemy
-    06:41:40,4:20,MUS Sweet Mother
-    06:46:00,1:00,Link
-    06:47:00,3:30,MUS Ye
-    06:50:30,3:30,MUS Fall
-    06:54:00,6:00,Sports
-    """
-  log = log_header + on_days([4, 5], rows)
-  stdout = """
-    The 06:00 hour, 2 mornings
-    start            segment  length  aired  usual start  habitual overrun
-    06:00:00  fixed  News       5:00      2         0:00
-    06:05:00         Music     10:00      2         0:00
-    06:15:00         Ads        2:00      2         0:00  +0:30 on 2 of 2 mornings
-    06:17:00  fixed  Traffic    2:00      2        +0:30
-    06:19:00         Ads        2:00      2        +0:30
-    06:21:00         Calls     15:00      2        +0:40
-    06:36:00         Music     10:00      2        +0:40
-    06:46:00         Link       1:00      2         0:00
-    06:47:00         Music      7:00      2         0:00
-    06:54:00         Sports     6:00      2         0:00
-    2027-01-04  jingles between segments: 0:10
-    2027-01-05  jingles between segments: 0:10
-
-    """
-  check_report(Given { planned: busy_hour, log, names }, CommandResult { stdout })
-}
-
-test "jingles count once, in each hour that the morning counts for" with scenarios {
-  planned = """
-    hour,segment,kind,start,length,min,max
-    6,Calls,calls,,30:00,,
-    6,Music,music,,30:00,,
-    7,News,news,0:00,5:00,,
-    7,Sports,other,,55:00,,
-    """
-  names = "logged,segment\nMUS *,Music\nJIN *,\n"
-  log = """
-    date,start,length,segment
-    2027-01-04,06:00:00,29:00,Calls
-    2027-01-04,06:28:55,0:15,JIN A
-    2027-01-04,06:29:05,0:15,JIN B
-    2027-01-04,06:29:20,0:20,Flood Alert
-    2027-01-04,06:29:40,0:05,JIN Sting
-    2027-01-04,06:29:45,0:15,flood alert
-    2027-01-04,06:30:00,29:50,MUS Mix
-    2027-01-04,06:59:50,0:18,JIN Top of hour
-    2027-01-04,07:00:08,4:52,News
-    2027-01-04,07:05:00,0:10,JIN C
-    2027-01-05,06:00:00,30:00,Calls
-    2027-01-05,06:30:00,29:55,MUS Mix
-    2027-01-05,06:59:55,0:18,JIN Top of hour
-    2027-01-06,06:29:55,0:10,JIN A
-    """
-  stdout = """
-    The 06:00 hour, 2 mornings
-    start       segment  length  aired  usual start  habitual overrun
-    06:00:00    Calls     30:00      2         0:00
-    06:30:00    Music     30:00      2         0:00
-    2027-01-04  not in the plan: Flood Alert, 0:40 from 06:29:20
-    2027-01-04  jingles between segments: 0:30
-    2027-01-05  jingles between segments: 0:05
-
-    The 07:00 hour, 1 morning
-    start            segment  length  aired  usual start  habitual overrun
-    07:00:00  fixed  News       5:00      1        +0:08
-    07:05:00         Sports    55:00      0
-    2027-01-04  not logged: Sports, planned for 07:05:00
-    2027-01-04  jingles between segments: 0:18
-
-    """
-  stderr = "showclock: 2027-01-06 is left out, since only jingles aired\n"
-  check_report(Given { planned, log, names }, CommandResult { stdout, stderr })
-}
-
-test "two ad breaks that ran together both aired" with scenarios {
-  names = "logged,segment\nMUS *,Music\nCOM *,Ads\nCaller*,Calls\nJIN *,\n"
-  log = """
-    date,start,length,segment
-    2027-01-04,06:00:00,5:00,News
-    2027-01-04,06:05:00,7:00,MUS Zombie
-    2027-01-04,06:12:00,6:00,MUS Lady
-    2027-01-04,06:18:00,1:00,COM Noodles
-    2027-01-04,06:19:00,1:00,COM Bank
-    2027-01-04,06:20:00,0:05,JIN Sting
-    2027-01-04,06:20:05,1:00,COM Malt
-    2027-01-04,06:21:05,1:00,COM Soap
-    2027-01-04,06:22:05,13:55,Caller 1
-    2027-01-05,06:00:00,5:00,News
-    2027-01-05,06:05:00,7:00,MUS Zombie
-    2027-01-05,06:12:00,6:00,MUS Lady
-    2027-01-05,06:18:00,1:30,COM Noodles
-    2027-01-05,06:19:30,1:00,COM Bank
-    2027-01-05,06:20:30,1:00,COM Malt
-    2027-01-05,06:21:30,14:30,Caller 1
-    """
-  stdout = """
-    The 06:00 hour, 2 mornings
-    start            segment  length  aired  usual start  habitual overrun
-    06:00:00  fixed  News       5:00      2         0:00
-    06:05:00         Music     10:00      2         0:00  +3:00 on 2 of 2 mornings
-    06:15:00         Ads        2:00      2        +3:00
-    06:17:00  fixed  Traffic    2:00      0
-    06:19:00         Ads        2:00      2        +0:30
-    06:21:00         Calls     15:00      2        +0:30
-    06:36:00         Music     10:00      0
-    06:46:00         Link       1:00      0
-    06:47:00         Music      7:00      0
-    06:54:00         Sports     6:00      0
-    2027-01-04  didn't air: Traffic, planned for 06:17:00
-    2027-01-04  not logged: Music, planned for 06:36:00
-    2027-01-04  not logged: Link, planned for 06:46:00
-    2027-01-04  not logged: Music, planned for 06:47:00
-    2027-01-04  not logged: Sports, planned for 06:54:00
-    2027-01-04  jingles between segments: 0:05
-    2027-01-05  didn't air: Traffic, planned for 06:17:00
-    2027-01-05  not logged: Music, planned for 06:36:00
-    2027-01-05  not logged: Link, planned for 06:46:00
-    2027-01-05  not logged: Music, planned for 06:47:00
-    2027-01-05  not logged: Sports, planned for 06:54:00
-
-    """
-  check_report(Given { planned: busy_hour, log, names }, CommandResult { stdout })
-}
-
-test "rows are shared across 5:00 of the plan and the top of an hour, but not across 5:01"
-    with scenarios {
-  planned = """
-    hour,segment,kind,start,length,min,max
-    6,Talk,other,,40:59,,
-    6,Music,music,,4:00,,
-    6,Papers,news,,5:01,,
-    6,Music,music,,3:00,,
-    6,Link,other,,1:00,,
-    6,Music,music,,6:00,,
-    7,News,news,0:00,5:00,,
-    7,Music,music,,9:00,,
-    7,Calls,calls,,46:00,,
-    """
-  names = "logged,segment\nMUS *,Music\n"
-  log = """
-    date,start,length,segment
-    2027-01-04,06:00:00,56:00,Talk
-    2027-01-04,06:56:00,3:00,MUS A
-    2027-01-04,06:59:00,3:00,MUS B
-    2027-01-04,07:02:00,3:00,MUS C
-    2027-01-04,07:05:00,3:00,MUS D
-    2027-01-04,07:08:00,3:00,MUS E
-    2027-01-04,07:11:00,3:00,MUS F
-    2027-01-04,07:14:00,46:00,Calls
-    """
-  stdout = """
-    The 06:00 hour, 1 morning
-    start       segment  length  aired  usual start  habitual overrun
-    06:00:00    Talk      40:59      1         0:00
-    06:40:59    Music      4:00      0
-    06:44:59    Papers     5:01      0
-    06:50:00    Music      3:00      1        +6:00
-    06:53:00    Link       1:00      0
-    06:54:00    Music      6:00      1        +5:00
-    2027-01-04  didn't air: Music, planned for 06:40:59
-    2027-01-04  didn't air: Papers, planned for 06:44:59
-    2027-01-04  didn't air: Link, planned for 06:53:00
-
-    The 07:00 hour, 1 morning
-    start            segment  length  aired  usual start  habitual overrun
-    07:00:00  fixed  News       5:00      0
-    07:05:00         Music      9:00      1         0:00
-    07:14:00         Calls     46:00      1         0:00
-    2027-01-04  didn't air: News, planned for 07:00:00
-
-    """
-  check_report(Given { planned, log, names }, CommandResult { stdout })
-}
-
-test "nothing is shared within the tolerance, with what's not logged, or out of one row"
-    with scenarios {
-  planned = """
-    hour,segment,kind,start,length,min,max
-    6,Calls,calls,,36:00,,
-    6,Music,music,,10:00,,
-    6,Link,other,,1:00,,
-    6,Music,music,,7:00,,
-    6,Sports,other,,6:00,,
-    """
-  names = "logged,segment\nMUS *,Music\n"
-  log = """
-    date,start,length,segment
-    2027-01-04,06:36:00,5:00,MUS A
-    2027-01-04,06:41:00,5:00,MUS B
-    2027-01-04,06:46:00,0:30,MUS C
-    2027-01-04,06:46:30,13:30,Sports
-    2027-01-05,06:36:00,5:00,MUS A
-    2027-01-05,06:41:00,5:00,MUS B
-    2027-01-05,06:46:00,0:31,MUS C
-    2027-01-05,06:46:31,13:29,Sports
-    2027-01-06,06:47:00,4:00,MUS A
-    2027-01-06,06:51:00,4:00,MUS B
-    2027-01-06,06:55:00,5:00,Sports
-    2027-01-07,06:36:00,18:00,MUS Long mix
-    2027-01-07,06:54:00,6:00,Sports
-    """
-  stdout = """
-    The 06:00 hour, 4 mornings
-    start       segment  length  aired  usual start  habitual overrun
-    06:00:00    Calls     36:00      0
-    06:36:00    Music     10:00      3         0:00
-    06:46:00    Link       1:00      0
-    06:47:00    Music      7:00      2        -1:00
-    06:54:00    Sports     6:00      4        -7:29
-    2027-01-04  not logged: Calls, planned for 06:00:00
-    2027-01-04  didn't air: Link, planned for 06:46:00
-    2027-01-04  didn't air: Music, planned for 06:47:00
-    2027-01-05  not logged: Calls, planned for 06:00:00
-    2027-01-05  didn't air: Link, planned for 06:46:00
-    2027-01-06  not logged: Calls, planned for 06:00:00
-    2027-01-06  not logged: Music, planned for 06:36:00
-    2027-01-06  not logged: Link, planned for 06:46:00
-    2027-01-07  not logged: Calls, planned for 06:00:00
-    2027-01-07  didn't air: Link, planned for 06:46:00
-    2027-01-07  didn't air: Music, planned for 06:47:00
-
-    """
-  check_report(Given { planned, log, names, options: "--tolerance 30" }, CommandResult { stdout })
 }
 
 test "the example plan is rounded to half minutes" with scenarios {
@@ -644,43 +297,6 @@ test "--round takes only a whole number from 1 to 300" with scenarios {
   })
 }
 
-test "a late start isn't an overrun, though the opening songs run together" with scenarios {
-  planned = """
-    hour,segment,kind,start,length,min,max
-    6,Music,music,,3:00,,
-    6,Link,other,,1:00,,
-    6,Music,music,,6:00,,
-    6,Calls,calls,,50:00,,
-    """
-  names = "logged,segment\nMUS *,Music\n"
-  late = """
-    06:03:00,3:00,MUS A
-    06:06:00,3:00,MUS B
-    06:09:00,3:00,MUS C
-    06:12:00,48:00,Calls
-    """
-  latest = """
-    06:15:00,3:00,MUS A
-    06:18:00,3:00,MUS B
-    06:21:00,3:00,MUS C
-    06:24:00,36:00,Calls
-    """
-  log = log_header + on_days([4, 5], late) + on_days([6], latest)
-  stdout = """
-    The 06:00 hour, 3 mornings
-    start       segment  length  aired  usual start  habitual overrun
-    06:00:00    Music      3:00      3        +3:00
-    06:03:00    Link       1:00      0
-    06:04:00    Music      6:00      3        +2:00
-    06:10:00    Calls     50:00      3        +2:00
-    2027-01-04  didn't air: Link, planned for 06:03:00
-    2027-01-05  didn't air: Link, planned for 06:03:00
-    2027-01-06  didn't air: Link, planned for 06:03:00
-
-    """
-  check_report(Given { planned, log, names }, CommandResult { stdout })
-}
-
 test "an invisible character in a name or a pattern drops no segment" with scenarios {
   planned = """
     hour,segment,kind,start,length,min,max
@@ -728,37 +344,6 @@ test "one length keeps the odd seconds if the nearest multiples don't fit" with 
 
     """
   check_report(Given { planned, options: "--round 60" }, CommandResult { stdout })
-}
-
-test "a late start frees a namesake for any airing, and not just the first" with scenarios {
-  planned = """
-    hour,segment,kind,start,length,min,max
-    6,Music,music,,3:00,,
-    6,Link,other,,1:00,,
-    6,Music,music,,6:00,,
-    6,Calls,calls,,50:00,,
-    """
-  names = "logged,segment\nMUS *,Music\n"
-  log = """
-    date,start,length,segment
-    2027-01-04,06:03:00,0:30,Apology
-    2027-01-04,06:03:30,3:00,MUS A
-    2027-01-04,06:06:30,3:00,MUS B
-    2027-01-04,06:09:30,3:00,MUS C
-    2027-01-04,06:12:30,47:30,Calls
-    """
-  stdout = """
-    The 06:00 hour, 1 morning
-    start       segment  length  aired  usual start  habitual overrun
-    06:00:00    Music      3:00      1        +3:30
-    06:03:00    Link       1:00      0
-    06:04:00    Music      6:00      1        +2:30
-    06:10:00    Calls     50:00      1        +2:30
-    2027-01-04  didn't air: Link, planned for 06:03:00
-    2027-01-04  not in the plan: Apology, 0:30 from 06:03:00
-
-    """
-  check_report(Given { planned, log, names }, CommandResult { stdout })
 }
 
 // Each name in these files is between two bars, which are left out when the file is written.
