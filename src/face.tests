@@ -48,6 +48,6 @@ test "the drawn plan is a whole ring, with a pin at each fixed start and nowhere
   check_face(hour_number, cuts)
 }
 
-test "so is the last hour of the day, in segments of a second" {
+test "the last hour of the day is drawn as a whole ring, even in segments of a second" {
   check_face(23, List.filled_by(3600, second => Cut { second, is_fixed: second % 2 == 1 }))
 }

@@ -17,6 +17,6 @@ test "time under an airing doesn't count" {
   expect between([(10, 50)], [(0, 15), (20, 30), (45, 100)]) == [(15, 20), (30, 45)]
 }
 
-test "nor does time outside the hour" {
+test "time outside the hour doesn't count" {
   expect between([(-50, -40), (-5, 5), (3590, 3610), (3700, 3710)], []) == [(0, 5), (3590, 3600)]
 }

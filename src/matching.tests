@@ -131,7 +131,7 @@ test "a moved segment that spills past the hour isn't taken for the next hour's"
   expect match_entries(slots, back_to_back(six, aired)) == [some(0), 3, 1, 2, 4, none, 5]
 }
 
-test "nor is it when the show is so late that it starts nearer to the next hour's" {
+test "a moved segment keeps its hour though it's so late that it starts nearer to the next hour's" {
   planned = [("News", 3120), ("Traffic", 240), ("Ads", 120), ("Sports", 120)]
   slots = hour_of(6, planned).slots + hour_of(7, planned).slots
   aired = [("News", 5520), ("Ads", 120), ("Sports", 120), ("Traffic", 240), ("News", 3120)]
@@ -160,7 +160,7 @@ test "the show ends at an entry whose name has already aired as often as was pla
   expect matches([6, 7], seven, aired) == "- - - - - - - 0 1 2 3 4 5 -"
 }
 
-test "it also ends at a namesake of a segment that was dropped long before" {
+test "the show ends at a namesake of a segment that was dropped long before" {
   aired = [("Music", 1200)] + clock[2..5] + [("Music", 600), ("News", 300), ("Ads", 180)]
   expect matches([6], six, aired) == "- 0 1 2 3 4 -"
 }
