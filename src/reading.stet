@@ -46,7 +46,12 @@ fn Reading.new(morning: Morning, take items: List<Item>) -> Reading {
   }
 }
 
-fn Reading.fate(self, slot: Slot) -> Fate { fate_of(slot, @items, @coverage) }
+fn Reading.fate(self, slot: Slot) -> Fate {
+  claim (result is :aired) == (entry_in(slot, @items) is not none)
+  claim result is :aired or (result is :dropped) == @coverage.includes(slot)
+
+  fate_of(slot, @items, @coverage)
+}
 
 pub fn Reading.counts_for(self, hour: Hour) -> Bool {
   @items.any(item => item.belongs_to(hour) or is_on_at_half_past(item.entry, hour))
