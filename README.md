@@ -175,7 +175,7 @@ planned length, and the last takes the rest. If the segment itself would get non
 
 **A late start.** If a morning's first airing starts at most 15:00 after the plan's first segment
 was due, a namesake that's planned to end by that airing's start can be free for sharing, though it
-would be "not logged". No other segment that's "not logged" is ever given rows.
+would be "not logged". Sharing gives rows to no other segment that's "not logged".
 
 **Jingles** are never matched, and a morning of nothing else is left out, with a warning. The time
 when a jingle was on and no airing was is drawn as unplanned, and totaled for each hour:
@@ -231,8 +231,8 @@ These limits apply only with `--playout`:
   the whole show, and leave out a morning that late.
 
 ## What's proved, and what's tested
-`stet prove --thorough` checks the proofs, which hold for every input. `stet test --thorough --scripts`
-runs the tests, which try examples and generated shows.
+A proof holds for every input, while a test tries examples or generated shows. To check both, run
+`stet prove --thorough` and then `stet test --thorough --scripts`.
 
 These are proved for every hour as it was read from the plan, with or without `--round`:
 - A fitted hour totals exactly 3,600 seconds, with every segment in its order and no gap or overlap.
